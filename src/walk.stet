@@ -1,0 +1,120 @@
+// A scene played out tick by tick, and the meetings and falls that can be read from it.
+import ./frame { Frame }
+import ./scene { Heading, Scene }
+
+pub type Walk { pub readonly scene: Scene, pub readonly frames: List<Frame> }
+  // There is a frame for each tick, and each follows from the one before by the law of motion.
+  claim @frames.size > 0 and @frames[0] == Frame.start(@scene)
+  claim every time in 1..@frames.size { @frames[time].follows(@frames[time - 1]) }
+  claim every frame in @frames { frame.ants.size == @scene.headings.size }
+
+// `ant` meets the next ant to its right.
+pub data Meeting { time: Int, ant: Int }
+
+// Plays one lap: the time that it takes to walk the track's length, which empties a twig.
+pub fn Walk.new(scene: Scene) -> Walk {
+  claim result.scene == scene and result.frames.size == 2 * scene.layout.length + 1
+
+  var frames: List<Frame> = [Frame.start(scene)]
+  for time in 0..frames[0].span { frames.push(frames[time].next()) }
+  Walk { scene, frames }
+}
+
+pub fn Walk.ant_count(self) -> Int { @scene.headings.size }
+
+// Returns the meetings in order of time.
+pub fn Walk.meetings(self) -> List<Meeting> {
+  // None is made up, and none is missed.
+  claim every meeting in result {
+    0 <= meeting.time < @frames.size
+      and 0 <= meeting.ant < @ant_count()
+      and @frames[meeting.time].meets_next(meeting.ant)
+  }
+
+  claim every time, frame in @frames {
+    every ant in 0..frame.ants.size {
+      if frame.meets_next(ant) { result.has(Meeting { time, ant }) }
+    }
+  }
+
+  var meetings = List<Meeting>()
+  for time, frame in @frames {
+    for ant in 0..frame.ants.size {
+      if frame.meets_next(ant) { meetings.push(Meeting { time, ant }) }
+    }
+  }
+
+  meetings
+}
+
+// Returns the ticks at which this ant turns.
+pub fn Walk.turns(self, ant: Int) -> List<Int> {
+  var times = List<Int>()
+  for time in 1..@frames.size {
+    if @heading(ant, time) != @heading(ant, time - 1) { times.push(time) }
+  }
+
+  times
+}
+
+pub fn Walk.heading(self, ant: Int, time: Int) -> Heading { @frames[time].ants[ant].heading }
+
+// Returns the tick at which an ant on a twig reaches an end.
+pub fn Walk.fall_time(self, ant: Int) -> Int {
+  require @scene.layout.track is :twig, 0 <= ant < @ant_count()
+  claim 0 <= result < @frames.size and is_at_end(@frames[result], ant)
+  claim every time in 0..result { not is_at_end(@frames[time], ant) }
+
+  @frames.find_where(frame => frame.ants[ant].at == 0 or frame.ants[ant].at == frame.span)
+    else panic("a twig is empty after one lap")
+}
+
+spec fn is_at_end(frame: Frame, ant: Int) -> Bool {
+  frame.ants[ant].at == 0 or frame.ants[ant].at == frame.span
+}
+
+pub fn Walk.fall_end(self, ant: Int) -> Heading { @heading(ant, @fall_time(ant)) }
+
+pub fn Walk.fall_times(self) -> List<Int> {
+  claim result.size == @ant_count()
+  claim every ant, time in result { time == @fall_time(ant) }
+
+  List.filled_by(@ant_count(), ant => @fall_time(ant))
+}
+
+// Returns the ant that leaves a twig before all the others, or none if there's a tie.
+pub fn Walk.first_off(self) -> Int? {
+  claim if result is some(ant) { @is_first_off(ant) }
+  claim every ant in 0..@ant_count() {
+    if @is_first_off(ant) { result == ant }
+  }
+
+  times = @fall_times()
+  only_index(times, try times.min())
+}
+
+// Returns the ant that leaves a twig after all the others, or none if there's a tie.
+pub fn Walk.last_off(self) -> Int? {
+  claim if result is some(ant) { @is_last_off(ant) }
+  claim every ant in 0..@ant_count() {
+    if @is_last_off(ant) { result == ant }
+  }
+
+  times = @fall_times()
+  only_index(times, try times.max())
+}
+
+pub spec fn Walk.is_first_off(self, ant: Int) -> Bool {
+  0 <= ant < @ant_count()
+    and every other in 0..@ant_count() { other == ant or @fall_time(ant) < @fall_time(other) }
+}
+
+pub spec fn Walk.is_last_off(self, ant: Int) -> Bool {
+  0 <= ant < @ant_count()
+    and every other in 0..@ant_count() { other == ant or @fall_time(ant) > @fall_time(other) }
+}
+
+fn only_index(times: [Int], time: Int) -> Int? {
+  index = try times.find(time)
+  if times.find_last_where(other => other == time) == index { index } else { none }
+}
