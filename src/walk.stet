@@ -105,12 +105,14 @@ pub fn Walk.last_off(self) -> Int? {
 }
 
 pub spec fn Walk.is_first_off(self, ant: Int) -> Bool {
-  0 <= ant < @ant_count()
+  @scene.layout.track is :twig
+    and 0 <= ant < @ant_count()
     and every other in 0..@ant_count() { other == ant or @fall_time(ant) < @fall_time(other) }
 }
 
 pub spec fn Walk.is_last_off(self, ant: Int) -> Bool {
-  0 <= ant < @ant_count()
+  @scene.layout.track is :twig
+    and 0 <= ant < @ant_count()
     and every other in 0..@ant_count() { other == ant or @fall_time(ant) > @fall_time(other) }
 }
 
