@@ -101,11 +101,15 @@ pub fn Frame.place(self, ant: Int) -> Int {
 }
 
 pub fn frame_at(scene: Scene, time: Size) -> Frame {
-  claim result.ants.size == scene.headings.size
+  claim result == after_ticks(Frame.start(scene), time)
 
   var frame = Frame.start(scene)
   for _ in 0..time { frame = frame.next() }
   frame
+}
+
+spec fn after_ticks(start: Frame, ticks: Int) -> Frame {
+  if ticks <= 0 { start } else { after_ticks(start, ticks - 1).next() }
 }
 
 // Neighbors are apart at every moment between two ticks, so looking at each tick misses no meeting.

@@ -1,0 +1,59 @@
+// What someone saw later on, and whether that leaves only one choice of starting directions.
+import ./frame { frame_at }
+import ./scene { Heading, Layout, Scene }
+
+// An ant that `meets` does so with the next ant to its right.
+pub type Event = seen | meets | falls
+
+// `time` is in ticks, and `place` in steps.
+pub data Observation { event: Event, ant: Size, time: Size, place: Int }
+
+// Whether ants that start this way do all that was observed.
+pub fn fits(layout: Layout, headings: List<Heading>, observations: [Observation]) -> Bool {
+  require headings.size == layout.marks.size
+
+  scene = Scene { layout, headings }
+  observations.all(observation => happens(scene, observation))
+}
+
+// A fall needs no test of its own, since an ant is only ever at a twig's end as it falls.
+fn happens(scene: Scene, observation: Observation) -> Bool {
+  frame = frame_at(scene, observation.time)
+  frame.place(observation.ant) == observation.place
+    and (observation.event is not :meets
+      or frame.place(scene.layout.after(observation.ant)) == observation.place)
+}
+
+pub spec fn fits_alone(scene: Scene, observations: [Observation]) -> Bool {
+  fits(scene.layout, scene.headings, observations) and every other: List<Heading> {
+    if other.size == scene.headings.size and fits(scene.layout, other, observations) {
+      other == scene.headings
+    }
+  }
+}
+
+// Walks the ants for every choice of directions, so the time doubles with each ant.
+pub fn is_only_fit(scene: Scene, observations: [Observation]) -> Bool {
+  claim if result { fits_alone(scene, observations) }
+
+  fits(scene.layout, scene.headings, observations) and not has_rival(scene, observations, [])
+}
+
+// Whether directions that begin with `chosen`, and aren't the scene's own, fit the observations.
+fn has_rival(scene: Scene, observations: [Observation], chosen: List<Heading>) -> Bool {
+  require chosen.size <= scene.headings.size
+  claim result or every other: List<Heading> {
+    if other.size == scene.headings.size
+        and other[..chosen.size] == chosen
+        and fits(scene.layout, other, observations) {
+      other == scene.headings
+    }
+  }
+
+  if chosen.size == scene.headings.size {
+    return chosen != scene.headings and fits(scene.layout, chosen, observations)
+  }
+
+  has_rival(scene, observations, copy chosen + [:left])
+    or has_rival(scene, observations, copy chosen + [:right])
+}

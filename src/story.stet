@@ -1,0 +1,40 @@
+// The words that both kinds of puzzle use: the rules, the trick and the list of meetings.
+import ./cast
+import ./page { Block }
+import ./phrases { centimeters, seconds }
+import ./scene { Layout, Track }
+import ./walk { Walk }
+
+pub table title(track: Track) -> Str {
+  :twig => "Ants on a Twig"
+  :hoop => "Ants on a Hoop"
+}
+
+pub fn rules(layout: Layout) -> Block {
+  ants = "{layout.ant_count()} ants stand on a {layout.track} that is {layout.length} cm"
+  walking = """
+    They all set off at the same moment, and walk at 1 cm a second. Whenever two ants meet, both
+    turn back at once.
+    """
+  :paragraph(match layout.track {
+    :twig =>
+      "{ants} long, marked from its left end. {walking} An ant that reaches an end falls off."
+    :hoop => "{ants} around, marked clockwise from 0. {walking}"
+  })
+}
+
+pub const trick = """
+  When two ants turn back, it looks just as if they had walked through each other and swapped names.
+  So ignore the meetings, and follow a straight line from each start: at every moment, there is an
+  ant on each line. To put the names back, remember that no ant ever passes another, so they stay in
+  their starting order.
+  """
+
+// Lists the meetings up to and including the tick `until`.
+pub fn meeting_list(walk: Walk, until: Int) -> Block {
+  :columns(walk.meetings().filter(meeting => meeting.time <= until).map(meeting => {
+    pair = "{cast.name(meeting.ant)} and {cast.name(walk.scene.layout.after(meeting.ant))}"
+    place = walk.frames[meeting.time].place(meeting.ant)
+    "{seconds(meeting.time)}: {pair} at {centimeters(place)}"
+  }))
+}
