@@ -1,12 +1,34 @@
 // What someone saw later on, and whether that leaves only one choice of starting directions.
-import ./frame { frame_at }
+import ./frame { frame_at, ticks_per_second }
 import ./scene { Heading, Layout, Scene }
+import ./walk { Walk }
 
 // An ant that `meets` does so with the next ant to its right.
 pub type Event = seen | meets | falls
 
 // `time` is in ticks, and `place` in steps.
 pub data Observation { event: Event, ant: Size, time: Size, place: Int }
+
+// Returns every meeting and fall, and a sighting of each ant at each whole second that it's
+// walking.
+pub fn all_in(walk: Walk) -> List<Observation> {
+  var found = walk.meetings().map(meeting => observe(walk, :meets, meeting.ant, meeting.time))
+  is_twig = walk.scene.layout.track is :twig
+  for ant in 0..walk.ant_count() {
+    end = if is_twig { walk.fall_time(ant) } else { walk.frames.size }
+    for time in ticks_per_second..end by ticks_per_second {
+      found.push(observe(walk, :seen, ant, time))
+    }
+
+    if is_twig { found.push(observe(walk, :falls, ant, end)) }
+  }
+
+  found
+}
+
+fn observe(walk: Walk, event: Event, ant: Size, time: Size) -> Observation {
+  Observation { event, ant, time, place: walk.frames[time].place(ant) }
+}
 
 // Whether ants that start this way do all that was observed.
 pub fn fits(layout: Layout, headings: List<Heading>, observations: [Observation]) -> Bool {
