@@ -1,0 +1,42 @@
+import random
+import ./samples { model_places }
+import ./scene { Heading, Scene, Track }
+
+type FewAnts = Int where 2 <= it <= 7
+type Room = Int where 1 <= it <= 30
+
+fn model_fits(scene: Scene, observation: Observation) -> Bool {
+  places = model_places(scene, observation.time)
+  places[observation.ant] == observation.place
+    and (observation.event is not :meets
+      or places[(observation.ant + 1) % places.size] == observation.place)
+}
+
+test "in the model, only the true directions fit" (
+  track: Track,
+  ants: FewAnts,
+  room: Room,
+  seed: u32,
+) {
+  var rng = random.new(seed)
+  puzzle = random_hidden(edit rng, Plan { track, ants, length: ants + room })
+  scene = puzzle.walk.scene
+  for code in 0..(1 << ants) {
+    headings =
+      List.filled_by(ants, i => if ((code >> i) & 1) == 0 { Heading.left } else { Heading.right })
+    other = Scene { layout: scene.layout, headings }
+    expect puzzle.observations.all(seen => model_fits(other, seen)) == (headings == scene.headings)
+  }
+}
+
+test "seven ants need only a few observations, and the deduction needs each" {
+  var rng = random.new(each(0..40))
+  puzzle = random_hidden(edit rng, Plan { track: each(Track.all), ants: 7, length: 60 })
+  layout = puzzle.walk.scene.layout
+  clues = puzzle.observations.filter_map(observation => trace_back(layout, observation))
+  expect clues.size == puzzle.observations.size and clues.size <= 4
+  expect deduce(layout, clues).open_count() == 0
+  for index in 0..clues.size {
+    expect deduce(layout, clues[..index] + clues[index + 1..]).open_count() > 0
+  }
+}
