@@ -52,8 +52,9 @@ fn wrapped(layout: Layout, mark: Int) -> Int {
   if layout.track is :hoop { mark.floor_mod(layout.length) } else { mark }
 }
 
-// A clue's count shows that the ants in `settled` all faced one way, given those that were known.
-pub data Count { clue: Int, settled: List<Int>, heading: Heading }
+// A clue's count shows that the ants in `settled` all faced one way, because those in `opposed`
+// are known to have faced the other.
+pub data Count { clue: Int, settled: List<Int>, heading: Heading, opposed: List<Int> }
 
 pub data Deduction { known: List<Heading?>, counts: List<Count> }
 
@@ -79,11 +80,9 @@ fn next_count(clues: [Clue], known: [Heading?]) -> Count? {
     open = clue.between.filter(ant => known[ant] is none)
     missing_lefts = clue.on_left.size - clue.between.count(ant => known[ant] == :left)
     if not open.is_empty() and (missing_lefts == 0 or missing_lefts == open.size) {
-      return Count {
-        clue: index,
-        settled: open,
-        heading: if missing_lefts == 0 { :right } else { :left },
-      }
+      heading: Heading = if missing_lefts == 0 { :right } else { :left }
+      opposed = clue.between.filter(ant => known[ant] == heading.opposite())
+      return Count { clue: index, settled: open, heading, opposed }
     }
   }
 

@@ -15,7 +15,7 @@ test "a meeting gives two directions, and its count a third" {
 
   deduction = deduce(layout, [clue])
   expect deduction.known == [:right, :left, :left]
-  expect deduction.counts == [Count { clue: 0, settled: [1], heading: :left }]
+  expect deduction.counts == [Count { clue: 0, settled: [1], heading: :left, opposed: [] }]
 }
 
 test "a sighting that could be on either line is no clue" {

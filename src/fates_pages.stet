@@ -27,10 +27,7 @@ pub fn handouts(fates: Fates, recipe: Str) -> Handouts {
     key.push(:remark(reasons.reason(scene, question)))
   }
 
-  key.push(
-    :heading(if layout.track is :twig { "Every meeting" } else { "Every meeting in the first lap" })
-  )
-  key.push(story.meeting_list(fates.walk, fates.walk.frames.size - 1))
+  key.extend(story.meeting_list(fates.walk))
 
   title = story.title(layout.track)
   Handouts {

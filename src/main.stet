@@ -4,28 +4,38 @@ import io
 import random
 import ./fates
 import ./fates_pages
+import ./hidden { max_hidden_ants }
+import ./hidden_pages
 import ./page { Handouts }
 import ./placing { Plan }
 import ./scene { AntCount, Length, Track }
 
 // Makes a puzzle about ants that turn back whenever they meet.
 data Options {
+  ask: Kind = :fates,   // what becomes of the ants, or which way they were facing
   on: Track = :twig,    // what the ants walk on
   ants: AntCount = 7,   // how many ants
   length: Length = 60,  // the length of the twig or hoop
   seed: Size?,          // which puzzle to make, or else a new one each time
   key: Bool,            // print the key after the puzzle
-} where ants < length, "--length has to be more than --ants, so that each ant has its own mark"
+}
+  where ants < length, "--length has to be more than --ants, so that each ant has its own mark",
+    ask is :fates or ants <= max_hidden_ants, "--ask directions takes at most 16 ants"
 
-Options is cli.Cli { on as "--on", length as "--length CM" }
+Options is cli.Cli { ask as "--ask", on as "--on", length as "--length CM" }
+
+type Kind = fates | directions
 
 const fresh_seeds = 1_000_000  // This keeps a seed short enough to copy from a printed sheet.
 
 fn make(options: Options, seed: Size) -> Handouts {
   plan = Plan { track: options.on, ants: options.ants, length: options.length }
-  recipe = "ants --on {plan.track} --ants {plan.ants} --length {plan.length} --seed {seed}"
+  recipe = "ants --ask {options.ask} --on {plan.track} --ants {plan.ants} --length {plan.length} --seed {seed}"
   var rng = random.new(seed)
-  fates_pages.handouts(fates.random_fates(edit rng, plan), recipe)
+  match options.ask {
+    :fates => fates_pages.handouts(fates.random_fates(edit rng, plan), recipe)
+    :directions => hidden_pages.handouts(hidden.random_hidden(edit rng, plan), recipe)
+  }
 }
 
 fn main() -> u8 {

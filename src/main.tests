@@ -8,7 +8,7 @@ test "a seed makes a known puzzle" with scenarios {
   with_tool(() => {
     stdout = """
       Ants on a Twig
-      (ants --on twig --ants 7 --length 60 --seed 1)
+      (ants --ask fates --on twig --ants 7 --length 60 --seed 1)
 
       7 ants stand on a twig that is 60 cm long, marked from its left end. They all
       set off at the same moment, and walk at 1 cm a second. Whenever two ants meet,
@@ -41,13 +41,13 @@ test "a seed makes a known puzzle" with scenarios {
 
 test "the line under the title makes the same puzzle again, and its key" with scenarios {
   with_tool(() => {
-    puzzle = run_command(each("", "--on hoop --ants 5 --length 24")).stdout
+    puzzle = run_command(each("", "--on hoop --ants 5 --length 24", "--ask directions")).stdout
     recipe = puzzle.lines()[1].trim_prefix("(ants ").trim_suffix(")")
     expect run_command(recipe).stdout == puzzle
-    expect not puzzle.contains("ANSWERS")
+    expect not puzzle.contains("ANSWER")
 
     with_key = run_command("{recipe} --key").stdout
-    expect with_key.starts_with(puzzle) and with_key.contains("ANSWERS")
+    expect with_key.starts_with(puzzle) and with_key.contains("ANSWER")
   })
 }
 
@@ -62,6 +62,7 @@ test "options that are out of range are refused" with scenarios {
         "--ants 9 --length 9",
         "--seed -1",
         "--on leaf",
+        "--ask directions --ants 17",
       )
     )
     expect result.exit_code == 2 and result.stdout == "" and result.stderr != ""

@@ -30,11 +30,14 @@ pub const trick = """
   their starting order.
   """
 
-// Lists the meetings up to and including the tick `until`.
-pub fn meeting_list(walk: Walk, until: Int) -> Block {
-  :columns(walk.meetings().filter(meeting => meeting.time <= until).map(meeting => {
-    pair = "{cast.name(meeting.ant)} and {cast.name(walk.scene.layout.after(meeting.ant))}"
+pub fn meeting_list(walk: Walk) -> List<Block> {
+  layout = walk.scene.layout
+  entries = walk.meetings().map(meeting => {
+    pair = "{cast.name(meeting.ant)} and {cast.name(layout.after(meeting.ant))}"
     place = walk.frames[meeting.time].place(meeting.ant)
     "{seconds(meeting.time)}: {pair} at {centimeters(place)}"
-  }))
+  })
+
+  span = if layout.track is :twig { "" } else { " in the first lap" }
+  [:heading("Every meeting{span}"), :columns(entries)]
 }
