@@ -1,4 +1,4 @@
-// The command: reads the options, makes one puzzle and prints it.
+// The command: reads the options, makes one puzzle, and prints or saves it.
 import cli
 import io
 import random
@@ -7,6 +7,7 @@ import ./fates_pages
 import ./hidden { max_hidden_ants }
 import ./hidden_pages
 import ./page { Handouts }
+import ./page_svg { to_svg }
 import ./placing { Plan }
 import ./scene { AntCount, Length, Track }
 
@@ -18,11 +19,14 @@ data Options {
   length: Length = 60,  // the length of the twig or hoop
   seed: Size?,          // which puzzle to make, or else a new one each time
   key: Bool,            // print the key after the puzzle
+  out: cli.File?,       // also save the puzzle and its key in this folder, as SVG and as text
 }
   where ants < length, "--length has to be more than --ants, so that each ant has its own mark",
     ask is :fates or ants <= max_hidden_ants, "--ask directions takes at most 16 ants"
 
-Options is cli.Cli { ask as "--ask", on as "--on", length as "--length CM" }
+Options is cli.Cli {
+  ask as "--ask", on as "--on", length as "--length CM", out as "--out FOLDER"
+}
 
 type Kind = fates | directions
 
@@ -38,9 +42,21 @@ fn make(options: Options, seed: Size) -> Handouts {
   }
 }
 
+fn save(handouts: Handouts, folder: Path) {
+  io.make_folders(folder)
+  io.save("{folder}/puzzle.svg", to_svg(handouts.puzzle))
+  io.save("{folder}/puzzle.txt", handouts.puzzle.to_text())
+  io.save("{folder}/key.svg", to_svg(handouts.key))
+  io.save("{folder}/key.txt", handouts.key.to_text())
+}
+
 fn main() -> u8 {
   options = cli.read<Options>("ants") catch e { return cli.report(e) }
   handouts = make(options, options.seed else Random.below(fresh_seeds))
+
+  if options.out is some(folder) {
+    save(handouts, folder.path()) catch e { return io.report(1, "ants: {e}") }
+  }
 
   var text = handouts.puzzle.to_text()
   if options.key { text.add("\n\n{handouts.key.to_text()}") }

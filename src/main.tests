@@ -1,5 +1,5 @@
 // These tests run the real main on a simulated machine.
-import server/scenarios { CommandResult, run_command }
+import server/scenarios { CommandResult, read_file, run_command, write_file }
 
 fn with_tool(scene: fn()) { scenarios.run(main, autostart: false, scene) }
 
@@ -14,13 +14,13 @@ test "a seed makes a known puzzle" with scenarios {
       set off at the same moment, and walk at 1 cm a second. Whenever two ants meet,
       both turn back at once. An ant that reaches an end falls off.
 
-          Ada  at  11 cm, facing right
-          Bo   at  15 cm, facing right
+          Ada  at  12 cm, facing right
+          Bo   at  16 cm, facing right
           Cleo at  25 cm, facing left
           Dot  at  31 cm, facing right
           Eli  at  36 cm, facing left
           Finn at  43 cm, facing left
-          Gus  at  46 cm, facing right
+          Gus  at  47 cm, facing right
 
       QUESTIONS
 
@@ -66,5 +66,26 @@ test "options that are out of range are refused" with scenarios {
       )
     )
     expect result.exit_code == 2 and result.stdout == "" and result.stderr != ""
+  })
+}
+
+test "--out saves the puzzle and its key, as text and as SVG" with scenarios {
+  with_tool(() => {
+    result = run_command("--seed 3 --key --out week/1 --on {each("twig", "hoop")}")
+    puzzle = read_file("week/1/puzzle.txt") else panic("no puzzle")
+    key = read_file("week/1/key.txt") else panic("no key")
+    expect result == CommandResult { stdout: "{puzzle}\n\n{key}" }
+    expect read_file("week/1/puzzle.svg") is some(sheet)
+      and sheet.contains(">Questions<")
+      and not sheet.contains("Answers")
+    expect read_file("week/1/key.svg") is some(picture) and picture.contains(">Answers<")
+  })
+}
+
+test "a folder that can't be made is reported" with scenarios {
+  with_tool(() => {
+    write_file("taken", "a file")
+    result = run_command("--out taken")
+    expect result.exit_code == 1 and result.stdout == "" and result.stderr.contains("taken")
   })
 }

@@ -17,11 +17,11 @@ pub fn random_scene(edit rng: Rng, plan: Plan) -> Scene {
   }
 }
 
-// Half of the track is shared out evenly, so that the ants don't overlap in a picture, and the rest
-// at random.
+// At least half of the track is shared out evenly, so that the ants don't overlap in a picture, and
+// the rest at random.
 fn random_marks(edit rng: Rng, plan: Plan) -> List<Int> {
   gaps = if plan.track is :twig { plan.ants + 1 } else { plan.ants }
-  least_gap = max(plan.length / (2 * gaps), 1)
+  least_gap = plan.length.ceil_div(2 * gaps)
   slack = plan.length - gaps * least_gap
   first = if plan.track is :twig { least_gap } else { 0 }
 

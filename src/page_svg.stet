@@ -1,0 +1,75 @@
+// Draws a page as one SVG, which is as tall as it needs to be.
+import markup
+import ./drawing { Font, Picture, Point, content_width, faint_ink, label, paper, placed, px }
+import ./lineup_picture
+import ./page { Block, Page, wrap }
+
+const margin = 50.0
+const line_height = 21.0
+const indent = 26.0
+
+// SVG can't wrap text, so this is how many characters fit on a line, even in a wide font.
+const line_length = 88
+
+pub fn to_svg(page: Page) -> Text {
+  var parts: List<Html> = [
+    label(Point { x: margin, y: 66.0 }, page.title, Font { size: 28.0, is_bold: true }),
+    label(Point { x: margin, y: 88.0 }, page.recipe, Font { size: 11.0, color: faint_ink }),
+  ]
+  var top = 96.0
+  for block in page.blocks {
+    if block is not :remark(_) { top += 10.0 }
+    picture = draw(block)
+    parts.push(placed(Point { x: margin, y: top }, 0.0, picture.body))
+    top += picture.height
+  }
+
+  width = px(content_width + 2.0 * margin)
+  height = px((top + margin).ceil())
+  svg: Html = """
+    <svg xmlns="http://www.w3.org/2000/svg" width="{width}" height="{height}" viewBox="0 0 {width} {height}" font-family="Helvetica, Arial, sans-serif">
+    <title>{page.title}</title>
+    <rect width="{width}" height="{height}" fill="{paper}"/>
+    {parts}</svg>
+
+    """
+  svg.xml()
+}
+
+fn draw(block: Block) -> Picture {
+  match block {
+    :heading(text) => Picture {
+      height: 32.0,
+      body: label(Point { x: 0.0, y: 28.0 }, text, Font { size: 18.0, is_bold: true }),
+    }
+    :paragraph(text) => lines(wrap(text, line_length), 0.0, Font {})
+    :item(number, text) => {
+      item = lines(wrap(text, line_length - 4), indent, Font {})
+      Picture {
+        ..item,
+        body: Html.join([lines(["{number}."], 0.0, Font { is_bold: true }).body, item.body]),
+      }
+    }
+    :remark(text) => lines(wrap(text, line_length), indent, Font { size: 14.0, color: faint_ink })
+    :columns(entries) => columns(entries)
+    :lineup(layout, headings) => lineup_picture.draw(layout, headings)
+  }
+}
+
+fn lines(texts: [Text], x: F64, font: Font) -> Picture {
+  labels = List.filled_by(
+    texts.size,
+    row => label(Point { x, y: 15.0 + F64(row) * line_height }, texts[row], font),
+  )
+  Picture { height: F64(texts.size) * line_height, body: Html.join(labels) }
+}
+
+fn columns(entries: [Text]) -> Picture {
+  rows = entries.size.ceil_div(3)
+  labels = List.filled_by(entries.size, index => {
+    at = Point { x: F64(index / rows) * content_width / 3.0, y: 12.0 + F64(index % rows) * 16.0 }
+    label(at, entries[index], Font { size: 11.5 })
+  })
+
+  Picture { height: F64(rows) * 16.0, body: Html.join(labels) }
+}
