@@ -18,6 +18,7 @@ pub fn handouts(fates: Fates, recipe: Str) -> Handouts {
   var key: List<Block> = [
     :heading("The trick"),
     :paragraph(story.trick),
+    :paths(fates.walk, []),
     :paragraph(reasons.overview(scene)),
     :heading("Answers"),
   ]

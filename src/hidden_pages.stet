@@ -56,6 +56,7 @@ fn key_blocks(puzzle: Hidden) -> List<Block> {
     :lineup(layout, scene.headings),
     :heading("The trick"),
     :paragraph(story.trick),
+    :paths(puzzle.walk, puzzle.observations),
     :heading("Follow each observation back to the start"),
   ]
   for index, clue in clues {

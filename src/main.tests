@@ -78,7 +78,10 @@ test "--out saves the puzzle and its key, as text and as SVG" with scenarios {
     expect read_file("week/1/puzzle.svg") is some(sheet)
       and sheet.contains(">Questions<")
       and not sheet.contains("Answers")
-    expect read_file("week/1/key.svg") is some(picture) and picture.contains(">Answers<")
+      and not sheet.contains("<polyline")
+    expect read_file("week/1/key.svg") is some(picture)
+      and picture.contains(">Answers<")
+      and picture.contains("<polyline")
   })
 }
 

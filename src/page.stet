@@ -1,7 +1,9 @@
 // A puzzle or a key, as blocks that can be printed or drawn.
 import ./cast
+import ./observation { Observation }
 import ./phrases
 import ./scene { Heading, Layout }
+import ./walk { Walk }
 
 pub type Block =
   | heading(Text)
@@ -10,6 +12,7 @@ pub type Block =
   | remark(Text)  // goes under an item
   | columns(entries: List<Text>)
   | lineup(Layout, headings: List<Heading>?)
+  | paths(Walk, observations: List<Observation>)  // only in a picture
 
 // `recipe` is the command line that makes the puzzle again.
 pub data Page { title: Text, recipe: Text, blocks: List<Block> }
@@ -28,6 +31,7 @@ pub fn Page.to_text(self) -> Text {
       :remark(text) => indented("", text)
       :columns(entries) => entries.map(entry => "    {entry}")
       :lineup(layout, headings) => lineup_rows(layout, headings)
+      :paths(_, _) => continue
     }
 
     if block is not :remark(_) { parts.push("") }

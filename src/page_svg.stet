@@ -3,6 +3,7 @@ import markup
 import ./drawing { Font, Picture, Point, content_width, faint_ink, label, paper, placed, px }
 import ./lineup_picture
 import ./page { Block, Page, wrap }
+import ./paths_picture
 
 const margin = 50.0
 const line_height = 21.0
@@ -53,6 +54,7 @@ fn draw(block: Block) -> Picture {
     :remark(text) => lines(wrap(text, line_length), indent, Font { size: 14.0, color: faint_ink })
     :columns(entries) => columns(entries)
     :lineup(layout, headings) => lineup_picture.draw(layout, headings)
+    :paths(walk, observations) => paths_picture.draw(walk, observations)
   }
 }
 
