@@ -115,7 +115,7 @@ fn moves(places: Int) -> Text {
 fn hoop_overview(scene: Scene) -> Text {
   """
     After {scene.layout.length} s, every line has made one lap, so the starting marks are all filled
-    again. But the names have moved. On the way, the 0 mark was crossed by
+    again, but perhaps by other ants. On the way, the 0 mark was crossed by
     {facing(scene, :right).size.with_noun("line", "lines")} going clockwise and by
     {facing(scene, :left).size} going counterclockwise, so each lap moves every ant
     {moves(shift(scene))} along the ring of starting marks.
