@@ -49,6 +49,9 @@ pub fn Frame.start(scene: Scene) -> Frame {
 pub fn Frame.meets_next(self, ant: Int) -> Bool {
   require 0 <= ant < @ants.size
 
+  // Of two ants that meet, this is true of the left one, which has just turned to face left.
+  claim result == (@is_meeting(ant) and @ants[ant].heading is :left)
+
   if ant + 1 < @ants.size { return @ants[ant].at == @ants[ant + 1].at }
   @track is :hoop and @ants[ant].at == @ants[0].at + @span
 }

@@ -39,6 +39,14 @@ test "a seed makes a known puzzle" with scenarios {
   })
 }
 
+test "a seed makes known observations" with scenarios {
+  with_tool(() => {
+    puzzle = run_command("--ask directions --on hoop --seed 1").stdout
+    expect puzzle.lines().filter(line => line.contains(".  After"))
+      == ["1.  After 15 s, Eli meets Finn at 27 cm.", "2.  After 15 s, Ada is at 2 cm."]
+  })
+}
+
 test "the line under the title makes the same puzzle again, and its key" with scenarios {
   with_tool(() => {
     puzzle = run_command(each("", "--on hoop --ants 5 --length 24", "--ask directions")).stdout
