@@ -14,3 +14,21 @@
 5. The key is right: its answers, its reasons and its picture all agree with what the ants do.
 6. The puzzle that I hand out doesn't give the answers away.
 7. The same options and seed make the same puzzle, so I can get its key later.
+
+## Other rules
+- Ants are points, start on different whole centimeters, and never start on a twig's end.
+- Names run in alphabetical order from the left, or clockwise from a hoop's 0 mark.
+- Starting marks are spread out enough to draw, the directions are well mixed, and there's always a
+  meeting.
+- A twig with a tie for first or last is drawn again, up to 50 times. If a tie remains, as it must
+  for two ants on 3 cm, the tied question is left out.
+- A hoop on which one lap brings every ant home is drawn again in the same way. Two ants always do.
+- Nobody leaves a hoop, so its questions are about meetings, and where the ants are after whole laps.
+- An observation is a sighting, a meeting or a fall. Where it can be, it's of an ant that has already
+  turned. On a hoop it comes within the first half lap.
+- Hidden directions can always be found without guessing, by following the observations back and
+  counting, and that way needs every observation. A cleverer argument may need fewer.
+- A sighting is never at a moment when that ant could be meeting another.
+- A hoop's key draws and lists one lap, even if a question asks about more.
+- `--out` replaces its four files one at a time. After an interrupted run, the line under each title
+  shows which belong together.
