@@ -1,0 +1,90 @@
+"""Makes puzzles with the built program, and reads them as a solver would. The scripts share this.
+
+A sheet knows only what is printed on it. It jumps from collision to collision in exact fractions, so
+it relies neither on the trick nor on the program's half-second ticks.
+"""
+import itertools
+import os
+import re
+import subprocess
+from fractions import Fraction
+from pathlib import Path
+
+NUMBER = r"(\d+(?:\.5)?)"
+SIGNS = {"left": -1, "right": 1, "counterclockwise": -1, "clockwise": 1}
+
+
+class Sheet:
+    def __init__(self, text):
+        self.text = one_line(text)
+        track, length = re.search(r"on a (twig|hoop) that is (\d+) cm", self.text).groups()
+        self.is_hoop, self.length = track == "hoop", int(length)
+        rows = re.findall(r"^    (\w+) +at +(\d+) cm(?:, facing (\w+))?$", text, re.M)
+        self.names = [name for name, _, _ in rows]
+        self.marks = [int(mark) for _, mark, _ in rows]
+        self.signs = [SIGNS.get(facing) for _, _, facing in rows]
+
+    def wrapped(self, place):
+        return place % self.length if self.is_hoop else place
+
+    def play(self, signs, until):
+        """Returns each ant's place at that time, the meetings, and the falls as (time, side)."""
+        places, signs, count = [Fraction(mark) for mark in self.marks], list(signs), len(signs)
+        now, meetings, falls = Fraction(0), [], {}
+        pairs = [(i, (i + 1) % count) for i in range(count if self.is_hoop else count - 1)]
+
+        def gap(i, j):
+            return places[j] - places[i] + (self.length if j == 0 else 0)
+
+        while now < until:
+            closing = [(i, j) for i, j in pairs if (signs[i], signs[j]) == (1, -1)]
+            step = min([until - now] + [gap(i, j) / 2 for i, j in closing])
+            for i, name in enumerate(self.names):
+                to_end = places[i] if signs[i] < 0 else self.length - places[i]
+                if not self.is_hoop and 0 < to_end <= step:
+                    falls[name] = (now + to_end, "left" if signs[i] < 0 else "right")
+                places[i] += signs[i] * step
+            now += step
+            for i, j in closing:
+                if gap(i, j) == 0:
+                    signs[i], signs[j] = -1, 1
+                    meetings.append((now, self.names[i], self.names[j], self.wrapped(places[i])))
+        return dict(zip(self.names, map(self.wrapped, places))), meetings, falls
+
+
+def one_line(text):
+    return " ".join(text.split())
+
+
+class Handouts:
+    """The four files of one puzzle. `signs` has the true directions, from the key if they're hidden."""
+
+    def __init__(self, ask, track, ants, length, seed):
+        self.options = f"--ask {ask} --on {track} --ants {ants} --length {length} --seed {seed}"
+        print(self.options, flush=True)
+        subprocess.run([os.environ["PROGRAM"], *self.options.split(), "--out", "made"], check=True,
+                       stdout=subprocess.DEVNULL)
+        self.files = {path.name: path.read_text() for path in Path("made").iterdir()}
+
+        puzzle = self.files["puzzle.txt"]
+        self.is_hidden = ask == "directions"
+        self.sheet, self.key = Sheet(puzzle), one_line(self.files["key.txt"])
+        self.items = [one_line(item) for item in re.findall(r"^\d+\. +(.*\n(?:    .*\n)*)", puzzle, re.M)]
+        assert self.items and len(self.sheet.names) == ants
+        assert (self.sheet.is_hoop, self.sheet.length) == (track == "hoop", length)
+
+        self.signs = self.sheet.signs
+        if self.is_hidden:
+            assert self.sheet.signs == [None] * ants
+            self.signs = [SIGNS[facing] for facing in re.findall(r" cm, facing (\w+)", self.key)]
+
+
+def samples(asks=("fates", "directions"), seeds=6):
+    """Yields puzzles of each kind, from the smallest to the most crowded and the longest."""
+    for ask, track in itertools.product(asks, ("twig", "hoop")):
+        for ants, length in ((2, 3), (3, 4), (4, 9), (5, 24), (7, 60), (8, 9)):
+            for seed in range(seeds):
+                yield Handouts(ask, track, ants, length, seed)
+        most_ants = 26 if ask == "fates" else 16
+        yield Handouts(ask, track, most_ants, most_ants + 1, 1)
+        yield Handouts(ask, track, most_ants, 1000, 1)
