@@ -52,6 +52,16 @@ class Sheet:
         return dict(zip(self.names, map(self.wrapped, places))), meetings, falls
 
 
+class Observation:
+    """One printed observation. `other` is the ant that it meets, and `end` is where it falls."""
+
+    def __init__(self, sheet, text):
+        form = rf"After {NUMBER} s, (\w+) (?:(?:is|meets (\w+)) at {NUMBER} cm|falls off the (\w+) end)\."
+        time, self.name, self.other, place, self.end = re.fullmatch(form, text).groups()
+        self.time = Fraction(time)
+        self.place = Fraction(place) if place else {"left": 0, "right": sheet.length}[self.end]
+
+
 def one_line(text):
     return " ".join(text.split())
 
@@ -73,10 +83,11 @@ class Handouts:
         assert self.items and len(self.sheet.names) == ants
         assert (self.sheet.is_hoop, self.sheet.length) == (track == "hoop", length)
 
-        self.signs = self.sheet.signs
+        self.signs, self.observations = self.sheet.signs, []
         if self.is_hidden:
             assert self.sheet.signs == [None] * ants
             self.signs = [SIGNS[facing] for facing in re.findall(r" cm, facing (\w+)", self.key)]
+            self.observations = [Observation(self.sheet, item) for item in self.items]
 
 
 def samples(asks=("fates", "directions"), seeds=6):

@@ -34,15 +34,13 @@ def solve_fates(sheet, question):
 
 
 def fits(sheet, signs, observation):
-    time, name, rest = re.fullmatch(rf"After {NUMBER} s, (\w+) (.*)\.", observation).groups()
-    time = Fraction(time)
+    time, name, other, place = observation.time, observation.name, observation.other, observation.place
     places, meetings, falls = sheet.play(signs, time)
-    if found := re.fullmatch(rf"is at {NUMBER} cm", rest):
-        return places[name] == Fraction(found[1])
-    if found := re.fullmatch(rf"meets (\w+) at {NUMBER} cm", rest):
-        place = Fraction(found[2])
-        return (time, name, found[1], place) in meetings or (time, found[1], name, place) in meetings
-    return falls.get(name) == (time, re.fullmatch(r"falls off the (\w+) end", rest)[1])
+    if other:
+        return (time, name, other, place) in meetings or (time, other, name, place) in meetings
+    if observation.end:
+        return falls.get(name) == (time, observation.end)
+    return places[name] == place and name not in falls
 
 
 def check(handouts):
@@ -52,7 +50,9 @@ def check(handouts):
         # Trying every choice in fractions is too slow for many ants, so those get single flips.
         flips = [signs[:i] + [-signs[i]] + signs[i + 1:] for i in range(ants)]
         choices = map(list, itertools.product((-1, 1), repeat=ants)) if ants <= 8 else [signs] + flips
-        assert [choice for choice in choices if all(fits(sheet, choice, item) for item in items)] == [signs]
+        fitting = [choice for choice in choices
+                   if all(fits(sheet, choice, observation) for observation in handouts.observations)]
+        assert fitting == [signs]
     else:
         for number, question in enumerate(items, 1):
             assert f" {number}. {question} {solve_fates(sheet, question)} " in key, question
