@@ -27,6 +27,9 @@ class Sheet:
     def wrapped(self, place):
         return place % self.length if self.is_hoop else place
 
+    def direction(self, sign):
+        return (("left", "right"), ("counterclockwise", "clockwise"))[self.is_hoop][sign > 0]
+
     def play(self, signs, until):
         """Returns each ant's place at that time, the meetings, and the falls as (time, side)."""
         places, signs, count = [Fraction(mark) for mark in self.marks], list(signs), len(signs)
@@ -88,6 +91,16 @@ class Handouts:
             assert self.sheet.signs == [None] * ants
             self.signs = [SIGNS[facing] for facing in re.findall(r" cm, facing (\w+)", self.key)]
             self.observations = [Observation(self.sheet, item) for item in self.items]
+
+    def key_sections(self):
+        """Returns the paragraphs under each of the key's headings. An item's remark is part of it."""
+        sections, paragraphs = {}, []
+        for paragraph in map(one_line, self.files["key.txt"].split("\n\n")):
+            if paragraph.isupper():
+                paragraphs = sections[paragraph.capitalize()] = []
+            else:
+                paragraphs.append(paragraph)
+        return sections
 
 
 def samples(asks=("fates", "directions"), seeds=6):
