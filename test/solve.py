@@ -3,9 +3,8 @@
 import itertools
 import re
 from fractions import Fraction
-from xml.etree import ElementTree
 
-from sheets import NUMBER, one_line, samples
+from sheets import NUMBER, samples
 
 
 def solve_fates(sheet, question):
@@ -28,7 +27,8 @@ def solve_fates(sheet, question):
         places = sheet.play(sheet.signs, int(found[2]))[0]
         [name] = [name for name in places if places[name] == starts[found[1]]]
         return f"{name}."
-    every = int(re.match(r"A beetle looks in every (\d+) s", question)[1])
+    every = int(re.fullmatch(r"A beetle looks in every (\d+) s\. "
+                             r"When does it first find every ant back on its own mark\?", question)[1])
     times = itertools.count(every, every)
     return f"After {next(time for time in times if sheet.play(sheet.signs, time)[0] == starts)} s."
 
@@ -59,11 +59,6 @@ def check(handouts):
 
     listed = re.findall(rf"{NUMBER} s: (\w+) and (\w+) at {NUMBER} cm", key)
     assert [(Fraction(t), a, b, Fraction(x)) for t, a, b, x in listed] == sheet.play(signs, sheet.length)[1]
-
-    # Each picture is well formed, and has the same questions or observations as the text.
-    for name in ("puzzle.svg", "key.svg"):
-        drawn = one_line(" ".join(ElementTree.fromstring(handouts.files[name]).itertext()))
-        assert all(item in drawn for item in items)
 
 
 for handouts in samples():

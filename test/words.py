@@ -1,0 +1,62 @@
+#!/usr/bin/env python3
+"""Checks that a puzzle says what a solver needs and no more, and that each SVG has its text's words."""
+import re
+
+import shapes
+from sheets import one_line, samples
+
+LINEUP_ROW = r"(?m)^    \w+ +at +\d+ cm.*$"
+
+
+def check_puzzle(handouts):
+    """solve.py reads each item to its end, so nothing can hide in those."""
+    sheet = handouts.sheet
+    walking = ("They all set off at the same moment, and walk at 1 cm a second. "
+               "Whenever two ants meet, both turn back at once.")
+    if sheet.is_hoop:
+        title, rules = "Hoop", f"hoop that is {sheet.length} cm around, marked clockwise from 0. {walking}"
+    else:
+        title, rules = "Twig", (f"twig that is {sheet.length} cm long, marked from its left end. {walking} "
+                                "An ant that reaches an end falls off.")
+
+    rows = [f"{name} at {mark} cm" + ("" if handouts.is_hidden else f", facing {sheet.direction(sign)}")
+            for name, mark, sign in zip(sheet.names, sheet.marks, sheet.signs)]
+    items = [f"{index}. {item}" for index, item in enumerate(handouts.items, 1)]
+    if handouts.is_hidden:
+        task = ["Nobody saw which way the ants were facing, but a beetle took these notes later.",
+                "OBSERVATIONS", *items,
+                "QUESTION", "Which way was each ant facing at the start? There is only one answer."]
+    else:
+        task = ["QUESTIONS", *items]
+
+    assert sheet.text == " ".join([f"Ants on a {title} (ants {handouts.options})",
+                                   f"{len(rows)} ants stand on a {rules}", *rows, *task]), sheet.text
+    assert one_line(handouts.files["key.txt"]).startswith(f"Ants on a {title}: the key (ants {handouts.options}) ")
+    assert not shapes.read(handouts.files["puzzle.svg"]).all("polyline")
+
+
+def check_drawn_words(text, svg):
+    """lineups.py and paths.py read the words in the pictures."""
+    page = shapes.read(svg)
+    pictures = shapes.blocks_with(page, "ellipse") + shapes.blocks_with(page, "polyline")
+    title, recipe, *labels = [label for block in page.children if block not in pictures
+                              for label in block.all("text")]
+    body = " ".join(label.text.upper() if label["font-size"] == 18 else label.text for label in labels)
+    assert f"{title.text} ({recipe.text}) {body}" == one_line(re.sub(LINEUP_ROW, "", text))
+
+    # Nothing is written off the page or on top of something else, and the blocks run down the page.
+    starts = [label.center() for label in labels]
+    assert len(set(starts)) == len(starts)
+    bottom = 0
+    for block in page.children:
+        centers = [label.center() for label in block.all("text")]
+        if centers:
+            assert all(0 < center.real < page["width"] and bottom < center.imag for center in centers)
+            bottom = max(center.imag for center in centers) + 10
+    assert bottom < page["height"]
+
+
+for handouts in samples():
+    check_puzzle(handouts)
+    for name in ("puzzle", "key"):
+        check_drawn_words(handouts.files[f"{name}.txt"], handouts.files[f"{name}.svg"])
