@@ -100,3 +100,9 @@ test "a folder that can't be made is reported" with scenarios {
     expect result.exit_code == 1 and result.stdout == "" and result.stderr.contains("taken")
   })
 }
+
+test "without a seed, each run makes a new puzzle" with scenarios {
+  with_tool(() => {
+    expect Set.of(List.filled_by(3, _ => run_command("").stdout)).size > 1
+  })
+}
