@@ -28,6 +28,12 @@ test "a roomy twig always asks who is first and who is last" {
   expect questions is [:first_off(_), :last_off(_), ..]
 }
 
+test "one lap doesn't bring everyone home, where a hoop has room to avoid it" {
+  var rng = random.new(each(0..20))
+  scene = random_fates(edit rng, Plan { track: :hoop, ants: each(4, 6), length: 12 }).walk.scene
+  expect model_places(scene, 24) != model_places(scene, 0)
+}
+
 test "first and last are asked just when the straight lines have no tie" (sketch: Sketch) {
   scene = Sketch { ..sketch, track: :twig }.scene()
   lines = List

@@ -40,3 +40,30 @@ test "seven ants need only a few observations, and the deduction needs each" {
     expect deduce(layout, clues[..index] + clues[index + 1..]).open_count() > 0
   }
 }
+
+// An ant that has turned is behind where it would be alone.
+fn has_turned(scene: Scene, ant: Int, time: Int) -> Bool {
+  start = 2 * scene.layout.marks[ant]
+  any moment in 0..=time {
+    alone = if scene.headings[ant] is :right { start + moment } else { start - moment }
+    (model_places(scene, moment)[ant] - alone) % (2 * scene.layout.length) != 0
+  }
+}
+
+test "the observed ants have already turned, if such observations are enough" (
+  track: Track,
+  ants: FewAnts,
+  room: Room,
+  seed: u32,
+) {
+  var rng = random.new(seed)
+  puzzle = random_hidden(edit rng, Plan { track, ants, length: ants + room })
+  scene = puzzle.walk.scene
+  subtle = all_in(puzzle.walk).filter(seen => has_turned(scene, seen.ant, seen.time))
+  clues = subtle.filter_map(observation => trace_back(scene.layout, observation))
+  if deduce(scene.layout, clues).open_count() == 0 {
+    expect puzzle.observations.all(observation => subtle.has(observation))
+  }
+
+  expect puzzle.observations.map(observation => observation.time).is_sorted()
+}

@@ -26,3 +26,16 @@ test "the ants can fill a twig" {
   expect random_scene(edit rng, Plan { track: :twig, ants: 4, length: 5 }).layout.marks
     == [1, 2, 3, 4]
 }
+
+test "neighbors start at least half of an even share apart" (plan: Plan, seed: u32) {
+  var rng = random.new(seed)
+  marks = random_scene(edit rng, plan).layout.marks
+  stops = if plan.track is :twig {
+    [0] + marks + [plan.length]
+  } else {
+    copy marks + [marks[0] + plan.length]
+  }
+
+  gaps = stops.size - 1
+  for i in 0..gaps { expect 2 * gaps * (stops[i + 1] - stops[i]) >= plan.length }
+}
