@@ -3,8 +3,8 @@ import ./frame { Frame }
 import ./scene { Heading, Scene }
 
 pub type Walk { pub readonly scene: Scene, pub readonly frames: List<Frame> }
-  // There is a frame for each tick, and each follows from the one before by the law of motion.
-  claim @frames.size > 0 and @frames[0] == Frame.start(@scene)
+  // Each tick of one lap has a frame, which follows from the one before by the law of motion.
+  claim @frames.size == 2 * @scene.layout.length + 1 and @frames[0] == Frame.start(@scene)
   claim every time in 1..@frames.size { @frames[time].follows(@frames[time - 1]) }
   claim every frame in @frames { frame.ants.size == @scene.headings.size }
 
@@ -13,7 +13,7 @@ pub data Meeting { time: Int, ant: Int }
 
 // Plays one lap: the time that it takes to walk the track's length, which empties a twig.
 pub fn Walk.new(scene: Scene) -> Walk {
-  claim result.scene == scene and result.frames.size == 2 * scene.layout.length + 1
+  claim result.scene == scene
 
   var frames: List<Frame> = [Frame.start(scene)]
   for time in 0..frames[0].span { frames.push(frames[time].next()) }
@@ -37,9 +37,21 @@ pub fn Walk.meetings(self) -> List<Meeting> {
     }
   }
 
+  // They're in order, and none is listed twice.
+  claim every j in 0..result.size {
+    every i in 0..j { result[i].is_before(result[j].time, result[j].ant) }
+  }
+
+  claim result.size == @meeting_count()
+
   var meetings = List<Meeting>()
   for time, frame in @frames {
+    invariant meetings.size == @frames[..time].sum(done => meetings_in(done))
+
+    spec earlier = meetings.size
     for ant in 0..frame.ants.size {
+      invariant meetings.size == earlier + range_list(0, ant).count(done => frame.meets_next(done))
+
       if frame.meets_next(ant) { meetings.push(Meeting { time, ant }) }
     }
   }
@@ -47,8 +59,21 @@ pub fn Walk.meetings(self) -> List<Meeting> {
   meetings
 }
 
+spec fn Meeting.is_before(self, time: Int, ant: Int) -> Bool {
+  @time < time or (@time == time and @ant < ant)
+}
+
+pub spec fn Walk.meeting_count(self) -> Int { @frames.sum(frame => meetings_in(frame)) }
+
+spec fn meetings_in(frame: Frame) -> Int {
+  range_list(0, frame.ants.size).count(ant => frame.meets_next(ant))
+}
+
 // Returns the ticks at which this ant turns.
 pub fn Walk.turns(self, ant: Int) -> List<Int> {
+  require 0 <= ant < @ant_count()
+  claim result == range_list(1, @frames.size).filter(time => @frames[time].is_meeting(ant))
+
   var times = List<Int>()
   for time in 1..@frames.size {
     if @heading(ant, time) != @heading(ant, time - 1) { times.push(time) }
