@@ -29,7 +29,32 @@ spec fn is_in_order(left: Walker, right: Walker, lap: Int) -> Bool {
   gap >= 0 and gap % 2 == 0 and (gap > 0 or (left.heading is :left and right.heading is :right))
 }
 
+// What's true of any frame after this many ticks. On a twig, each ant is on a straight line that
+// began between the ends, so one that has reached an end is walking away for good.
+pub spec fn Frame.is_of_age(self, time: Int) -> Bool {
+  every ant in @ants {
+    (ant.at - time) % 2 == 0
+      and (@track is :hoop
+        or if ant.heading is :right { ant.at - time > 0 } else { ant.at + time < @span })
+  }
+}
+
+pub proof fn ages_by_one(before: Frame, after: Frame, time: Int) {
+  require before.is_of_age(time), after.follows(before)
+
+  claim after.is_of_age(time + 1)
+}
+
+// The ants on a twig meet only between its ends, and never after its one lap.
+pub proof fn meets_on_twig(frame: Frame, time: Size, ant: Int) {
+  require frame.track is :twig, frame.is_of_age(time)
+  require 0 <= ant < frame.ants.size, frame.is_meeting(ant)
+
+  claim 0 < frame.ants[ant].at < frame.span and time < frame.span
+}
+
 pub fn Frame.start(scene: Scene) -> Frame {
+  claim result.is_of_age(0)
   claim result.track == scene.layout.track and result.span == 2 * scene.layout.length
   claim result.ants.size == scene.headings.size
   claim every i, ant in result.ants {

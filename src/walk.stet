@@ -1,12 +1,17 @@
 // A scene played out tick by tick, and the meetings and falls that can be read from it.
-import ./frame { Frame }
+import ./frame { Frame, ages_by_one }
 import ./scene { Heading, Scene }
 
 pub type Walk { pub readonly scene: Scene, pub readonly frames: List<Frame> }
   // Each tick of one lap has a frame, which follows from the one before by the law of motion.
   claim @frames.size == 2 * @scene.layout.length + 1 and @frames[0] == Frame.start(@scene)
   claim every time in 1..@frames.size { @frames[time].follows(@frames[time - 1]) }
-  claim every frame in @frames { frame.ants.size == @scene.headings.size }
+  claim every time, frame in @frames {
+    frame.track == @scene.layout.track
+      and frame.span == 2 * @scene.layout.length
+      and frame.ants.size == @scene.headings.size
+      and frame.is_of_age(time)
+  }
 
 // `ant` meets the next ant to its right.
 pub data Meeting { time: Int, ant: Int }
@@ -16,7 +21,11 @@ pub fn Walk.new(scene: Scene) -> Walk {
   claim result.scene == scene
 
   var frames: List<Frame> = [Frame.start(scene)]
-  for time in 0..frames[0].span { frames.push(frames[time].next()) }
+  for time in 0..frames[0].span {
+    frames.push(frames[time].next())
+    proof ages_by_one(frames[time], frames[time + 1], time)
+  }
+
   Walk { scene, frames }
 }
 
@@ -87,18 +96,71 @@ pub fn Walk.heading(self, ant: Int, time: Int) -> Heading { @frames[time].ants[a
 // Returns the tick at which an ant on a twig reaches an end.
 pub fn Walk.fall_time(self, ant: Int) -> Int {
   require @scene.layout.track is :twig, 0 <= ant < @ant_count()
-  claim 0 <= result < @frames.size and is_at_end(@frames[result], ant)
-  claim every time in 0..result { not is_at_end(@frames[time], ant) }
+  claim never panics
+  claim 0 <= result < @frames.size
+
+  // The ant is on the twig until then, and never comes back.
+  claim every time, frame in @frames {
+    is_on_twig(frame, ant) == (time < result) and is_at_end(frame, ant) == (time == result)
+  }
+
+  proof reaches_an_end(self, ant, @frames.size - 1)
+  prove every time, frame in @frames {
+    if not is_on_twig(frame, ant) {
+      any earlier in 0..=time { is_at_end(@frames[earlier], ant) }
+    }
+  } by {
+    reaches_an_end(self, ant, time)
+  }
+
+  prove every fall, frame in @frames {
+    if is_at_end(frame, ant) {
+      every time in fall + 1..@frames.size {
+        not is_on_twig(@frames[time], ant) and not is_at_end(@frames[time], ant)
+      }
+    }
+  } by {
+    stays_off(self, ant, fall)
+  }
 
   @frames.find_where(frame => frame.ants[ant].at == 0 or frame.ants[ant].at == frame.span)
     else panic("a twig is empty after one lap")
 }
 
+proof fn reaches_an_end(walk: Walk, ant: Int, time: Int) {
+  require walk.scene.layout.track is :twig,
+    0 <= ant < walk.ant_count(),
+    0 <= time < walk.frames.size
+
+  claim is_on_twig(walk.frames[time], ant)
+    or any fall in 0..=time { is_at_end(walk.frames[fall], ant) }
+
+  if time > 0 { reaches_an_end(walk, ant, time - 1) }
+}
+
+proof fn stays_off(walk: Walk, ant: Int, fall: Int) {
+  require walk.scene.layout.track is :twig,
+    0 <= ant < walk.ant_count(),
+    0 <= fall < walk.frames.size
+  require is_at_end(walk.frames[fall], ant)
+
+  claim every time in fall + 1..walk.frames.size {
+    not 0 <= walk.frames[time].ants[ant].at <= walk.frames[time].span
+  }
+}
+
+spec fn is_on_twig(frame: Frame, ant: Int) -> Bool { 0 < frame.ants[ant].at < frame.span }
+
 spec fn is_at_end(frame: Frame, ant: Int) -> Bool {
   frame.ants[ant].at == 0 or frame.ants[ant].at == frame.span
 }
 
-pub fn Walk.fall_end(self, ant: Int) -> Heading { @heading(ant, @fall_time(ant)) }
+pub fn Walk.fall_end(self, ant: Int) -> Heading {
+  require @scene.layout.track is :twig, 0 <= ant < @ant_count()
+  claim @frames[@fall_time(ant)].ants[ant].at == if result is :left { 0 } else { @frames[0].span }
+
+  @heading(ant, @fall_time(ant))
+}
 
 pub fn Walk.fall_times(self) -> List<Int> {
   claim result.size == @ant_count()
