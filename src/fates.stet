@@ -1,7 +1,7 @@
 // Puzzles that show which way the ants face, and ask what becomes of them. Every answer here is
 // read from the walk itself, and not worked out by the trick.
 import random { Rng }
-import ./frame { frame_at, steps_per_cm }
+import ./frame { Frame, after_ticks, frame_at, steps_per_cm }
 import ./placing { Plan, random_scene }
 import ./scene { Heading, Scene }
 import ./walk { Walk }
@@ -22,6 +22,8 @@ pub type Question =
 pub type Fates { pub readonly walk: Walk, pub readonly questions: List<Question> }
   // Nobody is asked who leaves first or last when there is a tie.
   claim every question in @questions { has_no_tie(@walk, question) }
+  // Each answer is what the ants really do.
+  claim every question in @questions { is_right(@walk, question) }
 
 spec fn has_no_tie(walk: Walk, question: Question) -> Bool {
   match question {
@@ -29,6 +31,35 @@ spec fn has_no_tie(walk: Walk, question: Question) -> Bool {
     :last_off(fall) => walk.is_last_off(fall.ant)
     else => true
   }
+}
+
+spec fn is_right(walk: Walk, question: Question) -> Bool {
+  scene = walk.scene
+  match question {
+    :first_off(fall) | :last_off(fall) | :fall(fall) =>
+      walk.falls_off(fall.ant, fall.end, fall.time)
+    :turn_count(ant, count) => 0 <= ant < walk.ant_count()
+      and count == range_list(1, walk.frames.size).count(time => walk.frames[time].is_meeting(ant))
+    :meeting_count(count) => count == walk.meeting_count()
+    :mark_after_lap(ant, mark) => is_on_mark(scene, 1, ant, mark)
+    :visitor(host, laps, guest) =>
+      0 <= host < walk.ant_count() and is_on_mark(scene, laps, guest, scene.layout.marks[host])
+    :laps_until_home(laps) => is_first_return(scene, laps)
+  }
+}
+
+// Whether an ant is on this mark of a hoop after so many whole laps.
+spec fn is_on_mark(scene: Scene, laps: Int, ant: Int, mark: Int) -> Bool {
+  frame = after_ticks(Frame.start(scene), laps * 2 * scene.layout.length)
+  frame.track is :hoop and laps > 0 and 0 <= ant < frame.ants.size and frame.place(ant) == 2 * mark
+}
+
+spec fn is_everyone_home(scene: Scene, laps: Int) -> Bool {
+  every ant, mark in scene.layout.marks { is_on_mark(scene, laps, ant, mark) }
+}
+
+spec fn is_first_return(scene: Scene, laps: Int) -> Bool {
+  is_everyone_home(scene, laps) and every fewer in 1..laps { not is_everyone_home(scene, fewer) }
 }
 
 // Some small plans have no scene without a flaw, so the search has to give up at some point.
@@ -62,7 +93,8 @@ pub fn Fates.new(edit rng: Rng, take walk: Walk) -> Fates {
 }
 
 fn twig_questions(edit rng: Rng, walk: Walk) -> List<Question> {
-  claim every question in result { has_no_tie(walk, question) }
+  require walk.scene.layout.track is :twig
+  claim every question in result { has_no_tie(walk, question) and is_right(walk, question) }
 
   var questions = List<Question>()
   first = walk.first_off()
@@ -88,10 +120,10 @@ fn fall_of(walk: Walk, ant: Int) -> Fall {
 }
 
 fn hoop_questions(edit rng: Rng, walk: Walk) -> List<Question> {
-  claim every question in result { has_no_tie(walk, question) }
+  require walk.scene.layout.track is :hoop
+  claim every question in result { has_no_tie(walk, question) and is_right(walk, question) }
 
   scene = walk.scene
-  lap = walk.frames[0].span
   ant = rng.below(walk.ant_count())
   host = rng.below(walk.ant_count())
   laps_home = laps_until_home(scene)
@@ -99,24 +131,53 @@ fn hoop_questions(edit rng: Rng, walk: Walk) -> List<Question> {
   // Where it can, this avoids a time at which the ants stand as they did at 0 or 1 laps.
   laps = rng.between(1, 3) * laps_home
     + if laps_home > 2 { rng.between(2, laps_home - 1) } else { 1 }
-  later = frame_at(scene, laps * lap)
-  guest = List.filled_by(walk.ant_count(), i => later.place(i)).find(walk.frames[0].place(host))
-    else panic("after whole laps, there's an ant on each starting mark")
 
   [
     :meeting_count(walk.meetings().size),
-    :mark_after_lap(ant, walk.frames[lap].place(ant) / steps_per_cm),
-    :visitor(host, laps, guest),
+    :mark_after_lap(ant, mark_after_lap(walk, ant)),
+    :visitor(host, laps, visitor(scene, host, laps)),
     :laps_until_home(laps_home),
   ]
 }
 
+fn mark_after_lap(walk: Walk, ant: Int) -> Int {
+  require walk.scene.layout.track is :hoop, 0 <= ant < walk.ant_count()
+  claim is_on_mark(walk.scene, 1, ant, result)
+
+  frame = walk.frames[walk.frames[0].span]
+  prove frame.ants[ant].at % 2 == 0
+  prove frame.place(ant) % 2 == 0
+  frame.place(ant) / steps_per_cm
+}
+
+// Returns the ant that is on the host's starting mark after so many laps of a hoop.
+fn visitor(scene: Scene, host: Int, laps: Int) -> Int {
+  require scene.layout.track is :hoop, 0 <= host < scene.headings.size, laps > 0
+  claim is_on_mark(scene, laps, result, scene.layout.marks[host])
+
+  later = frame_at(scene, laps * scene.layout.length * steps_per_cm)
+  places = List.filled_by(later.ants.size, ant => later.place(ant))
+  places.find(scene.layout.marks[host] * steps_per_cm)
+    else panic("after whole laps, there's an ant on each starting mark")
+}
+
 // Returns the least number of whole laps after which each ant on a hoop is on its own mark.
 fn laps_until_home(scene: Scene) -> Int {
+  require scene.layout.track is :hoop
+  claim 1 <= result <= scene.headings.size and is_first_return(scene, result)
+
   start = frame_at(scene, 0)
   var frame = copy start
   for laps in 1..=start.ants.size {
-    for _ in 0..start.span { frame = frame.next() }
+    invariant frame == after_ticks(start, (laps - 1) * start.span)
+    invariant every fewer in 1..laps { not is_everyone_home(scene, fewer) }
+
+    for tick in 0..start.span {
+      invariant frame == after_ticks(start, (laps - 1) * start.span + tick)
+
+      frame = frame.next()
+    }
+
     if every ant in 0..start.ants.size { frame.place(ant) == start.place(ant) } { return laps }
   }
 

@@ -124,19 +124,27 @@ fn Frame.ahead_of(self, ant: Int) -> Walker? {
 
 // Returns where the ant is by the track's marks, in steps.
 pub fn Frame.place(self, ant: Int) -> Int {
+  require 0 <= ant < @ants.size
+  claim if @track is :hoop {
+    0 <= result < @span and (@ants[ant].at - result) % @span == 0
+  } else {
+    result == @ants[ant].at
+  }
+
   at = @ants[ant].at
   if @track is :hoop { at.floor_mod(@span) } else { at }
 }
 
 pub fn frame_at(scene: Scene, time: Size) -> Frame {
   claim result == after_ticks(Frame.start(scene), time)
+  claim result.track == scene.layout.track and result.ants.size == scene.headings.size
 
   var frame = Frame.start(scene)
   for _ in 0..time { frame = frame.next() }
   frame
 }
 
-spec fn after_ticks(start: Frame, ticks: Int) -> Frame {
+pub spec fn after_ticks(start: Frame, ticks: Int) -> Frame {
   if ticks <= 0 { start } else { after_ticks(start, ticks - 1).next() }
 }
 

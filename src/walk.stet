@@ -1,11 +1,12 @@
 // A scene played out tick by tick, and the meetings and falls that can be read from it.
-import ./frame { Frame, ages_by_one }
+import ./frame { Frame, after_ticks, ages_by_one }
 import ./scene { Heading, Scene }
 
 pub type Walk { pub readonly scene: Scene, pub readonly frames: List<Frame> }
   // Each tick of one lap has a frame, which follows from the one before by the law of motion.
   claim @frames.size == 2 * @scene.layout.length + 1 and @frames[0] == Frame.start(@scene)
   claim every time in 1..@frames.size { @frames[time].follows(@frames[time - 1]) }
+  claim every time, frame in @frames { frame == after_ticks(@frames[0], time) }
   claim every time, frame in @frames {
     frame.track == @scene.layout.track
       and frame.span == 2 * @scene.layout.length
@@ -155,9 +156,16 @@ spec fn is_at_end(frame: Frame, ant: Int) -> Bool {
   frame.ants[ant].at == 0 or frame.ants[ant].at == frame.span
 }
 
+pub spec fn Walk.falls_off(self, ant: Int, end: Heading, time: Int) -> Bool {
+  @scene.layout.track is :twig
+    and 0 <= ant < @ant_count()
+    and 0 <= time < @frames.size
+    and @frames[time].ants[ant].at == if end is :left { 0 } else { 2 * @scene.layout.length }
+}
+
 pub fn Walk.fall_end(self, ant: Int) -> Heading {
   require @scene.layout.track is :twig, 0 <= ant < @ant_count()
-  claim @frames[@fall_time(ant)].ants[ant].at == if result is :left { 0 } else { @frames[0].span }
+  claim @falls_off(ant, result, @fall_time(ant))
 
   @heading(ant, @fall_time(ant))
 }
