@@ -135,6 +135,35 @@ pub fn Frame.place(self, ant: Int) -> Int {
   if @track is :hoop { at.floor_mod(@span) } else { at }
 }
 
+// Two neighbors are at the same mark just when they're meeting. Two ants alone on a hoop are each
+// other's next, so either may be the one on the left.
+pub proof fn same_place_is_meeting(frame: Frame, ant: Int, next: Int) {
+  require 0 <= ant < frame.ants.size, next == if ant + 1 < frame.ants.size { ant + 1 } else { 0 }
+
+  claim (frame.place(ant) == frame.place(next))
+    == (frame.meets_next(ant) or (frame.ants.size == 2 and frame.meets_next(next)))
+
+  last = frame.ants.size - 1
+  stay_in_order(frame, 0, ant)
+  stay_in_order(frame, next, last)
+  gap = frame.ants[next].at - frame.ants[ant].at + if next == 0 { frame.span } else { 0 }
+  prove if frame.track is :hoop { 0 <= gap <= frame.span }
+  prove if frame.track is :hoop and gap == frame.span { last == 1 }
+  prove if frame.track is :hoop {
+    (frame.place(ant) == frame.place(next)) == (gap == 0 or gap == frame.span)
+  }
+}
+
+// No ant has passed any other, and three are never in one place.
+pub proof fn stay_in_order(frame: Frame, left: Int, right: Int) {
+  require 0 <= left <= right < frame.ants.size
+
+  claim frame.ants[left].at <= frame.ants[right].at
+  claim if left + 1 < right { frame.ants[left].at < frame.ants[right].at }
+
+  if left < right { stay_in_order(frame, left, right - 1) }
+}
+
 pub fn frame_at(scene: Scene, time: Size) -> Frame {
   claim result == after_ticks(Frame.start(scene), time)
   claim result.track == scene.layout.track and result.ants.size == scene.headings.size

@@ -1,5 +1,5 @@
 // What someone saw later on, and whether that leaves only one choice of starting directions.
-import ./frame { frame_at, ticks_per_second }
+import ./frame { frame_at, meets_on_twig, same_place_is_meeting, ticks_per_second }
 import ./scene { Heading, Layout, Scene }
 import ./walk { Walk }
 
@@ -9,9 +9,27 @@ pub type Event = seen | meets | falls
 // `time` is in ticks, and `place` in steps.
 pub data Observation { event: Event, ant: Size, time: Size, place: Int }
 
+// What an observation means, in terms of the walk's own meetings and falls. An ant that has reached
+// a twig's end can't be seen any more, and two ants that meet may be named in either order.
+pub spec fn is_true_of(walk: Walk, observation: Observation) -> Bool {
+  Observation { event, ant, time, place } = observation
+  if ant >= walk.ant_count() or time >= walk.frames.size { return false }
+
+  frame = walk.frames[time]
+  other = walk.scene.layout.after(ant)
+  frame.place(ant) == place and match event {
+    :seen => frame.track is :hoop or time < walk.fall_time(ant)
+    :meets =>
+      frame.meets_next(ant) or (frame.meets_next(other) and walk.scene.layout.after(other) == ant)
+    :falls => frame.track is :twig and time == walk.fall_time(ant)
+  }
+}
+
 // Returns every meeting and fall, and a sighting of each ant at each whole second that it's
 // walking.
 pub fn all_in(walk: Walk) -> List<Observation> {
+  claim every observation in result { is_true_of(walk, observation) }
+
   var found = walk.meetings().map(meeting => observe(walk, :meets, meeting.ant, meeting.time))
   is_twig = walk.scene.layout.track is :twig
   for ant in 0..walk.ant_count() {
@@ -44,6 +62,33 @@ fn happens(scene: Scene, observation: Observation) -> Bool {
   frame.place(observation.ant) == observation.place
     and (observation.event is not :meets
       or frame.place(scene.layout.after(observation.ant)) == observation.place)
+}
+
+// Whether an observation could be made on this track at all, whichever way the ants face.
+spec fn is_possible(layout: Layout, observation: Observation) -> Bool {
+  span = 2 * layout.length
+  observation.ant < layout.marks.size and observation.time <= span and match observation.event {
+    :seen | :meets => layout.track is :hoop or 0 < observation.place < span
+    :falls => layout.track is :twig and (observation.place == 0 or observation.place == span)
+  }
+}
+
+// `happens` only compares places, and that's enough to tell a sighting, a meeting or a fall.
+pub proof fn happens_means_true(walk: Walk, observation: Observation) {
+  claim is_true_of(walk, observation)
+    == (is_possible(walk.scene.layout, observation) and happens(walk.scene, observation))
+
+  Observation { ant, time, .. } = observation
+  if ant < walk.ant_count() and time < walk.frames.size {
+    frame = walk.frames[time]
+    other = walk.scene.layout.after(ant)
+    prove frame_at(walk.scene, time) == frame
+    same_place_is_meeting(frame, ant, other)
+    if frame.track is :twig {
+      if frame.meets_next(ant) { meets_on_twig(frame, time, ant) }
+      if frame.meets_next(other) { meets_on_twig(frame, time, other) }
+    }
+  }
 }
 
 pub spec fn fits_alone(scene: Scene, observations: [Observation]) -> Bool {
