@@ -19,6 +19,8 @@ pub data Clue {
 // Returns none if the observation could lie on either of two lines, or if its lines begin more than
 // a hoop's length apart, where the counting breaks down.
 pub fn trace_back(layout: Layout, observation: Observation) -> Clue? {
+  claim if result is some(clue) { clue.observation == observation }
+
   is_hoop = layout.track is :hoop
   from = (observation.place - observation.time) / steps_per_cm
   to = (observation.place + observation.time) / steps_per_cm

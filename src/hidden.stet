@@ -1,7 +1,9 @@
 // Puzzles that hide which way the ants face, and give a few later observations.
 import random { Rng }
 import ./deduction { Clue, deduce, trace_back }
-import ./observation { Event, Observation, all_in, fits_alone, is_only_fit }
+import ./observation {
+  Event, Observation, all_in, all_true_of, is_only_fit, is_true_of, rules_out_others,
+}
 import ./placing { Plan, random_scene }
 import ./scene { Layout }
 import ./walk { Walk }
@@ -10,8 +12,8 @@ import ./walk { Walk }
 pub const max_hidden_ants = 16
 
 pub type Hidden { pub readonly walk: Walk, pub readonly observations: List<Observation> }
-  // The true directions fit the observations, and no others do.
-  claim fits_alone(@walk.scene, @observations)
+  // The ants really do what was observed, and wouldn't with any other choice of directions.
+  claim all_true_of(@walk, @observations) and rules_out_others(@walk.scene, @observations)
 
 pub fn random_hidden(edit rng: Rng, plan: Plan) -> Hidden {
   require plan.ants <= max_hidden_ants
@@ -29,6 +31,8 @@ pub fn random_hidden(edit rng: Rng, plan: Plan) -> Hidden {
 
 // Returns observations, in order of time, that let the deduction settle every ant.
 fn choose_observations(edit rng: Rng, walk: Walk) -> List<Observation> {
+  claim all_true_of(walk, result)
+
   layout = walk.scene.layout
   var clues = all_in(walk).filter_map(observation => trace_back(layout, observation))
   rng.shuffle(edit clues)
@@ -43,6 +47,8 @@ fn choose_observations(edit rng: Rng, walk: Walk) -> List<Observation> {
 
   var chosen = List<Clue>()
   while deduce(layout, chosen).open_count() > 0 {
+    invariant every clue in chosen { is_true_of(walk, clue.observation) }
+
     wanted = subtle.filter(clue => clue.observation.event == events[chosen.size % events.size])
     next = most_helpful(layout, chosen, wanted)
       else most_helpful(layout, chosen, subtle)
@@ -58,6 +64,8 @@ fn choose_observations(edit rng: Rng, walk: Walk) -> List<Observation> {
 
 // Returns the candidate that settles the most ants, or none if none of them settles any.
 fn most_helpful(layout: Layout, chosen: [Clue], candidates: [Clue]) -> Clue? {
+  claim if result is some(clue) { candidates.has(clue) }
+
   var trial = copy chosen, best: Clue? = none, least_open = deduce(layout, chosen).open_count()
   for candidate in candidates {
     trial.push(candidate)
@@ -75,6 +83,8 @@ fn most_helpful(layout: Layout, chosen: [Clue], candidates: [Clue]) -> Clue? {
 
 // Drops the clues that later ones have made unnecessary.
 fn without_spares(layout: Layout, take clues: List<Clue>) -> List<Clue> {
+  claim every clue in result { (old clues).has(clue) }
+
   for index in reverse 0..clues.size {
     clue = clues.remove(index)
     if deduce(layout, clues).open_count() > 0 { clues.insert(index, clue) }

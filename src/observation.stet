@@ -25,10 +25,14 @@ pub spec fn is_true_of(walk: Walk, observation: Observation) -> Bool {
   }
 }
 
+pub spec fn all_true_of(walk: Walk, observations: [Observation]) -> Bool {
+  every observation in observations { is_true_of(walk, observation) }
+}
+
 // Returns every meeting and fall, and a sighting of each ant at each whole second that it's
 // walking.
 pub fn all_in(walk: Walk) -> List<Observation> {
-  claim every observation in result { is_true_of(walk, observation) }
+  claim all_true_of(walk, result)
 
   var found = walk.meetings().map(meeting => observe(walk, :meets, meeting.ant, meeting.time))
   is_twig = walk.scene.layout.track is :twig
@@ -51,6 +55,12 @@ fn observe(walk: Walk, event: Event, ant: Size, time: Size) -> Observation {
 // Whether ants that start this way do all that was observed.
 pub fn fits(layout: Layout, headings: List<Heading>, observations: [Observation]) -> Bool {
   require headings.size == layout.marks.size
+  claim every walk: Walk {
+    if walk.scene.layout == layout and walk.scene.headings == headings {
+      all_true_of(walk, observations)
+        == (result and every observation in observations { is_possible(layout, observation) })
+    }
+  }
 
   scene = Scene { layout, headings }
   observations.all(observation => happens(scene, observation))
@@ -58,6 +68,14 @@ pub fn fits(layout: Layout, headings: List<Heading>, observations: [Observation]
 
 // A fall needs no test of its own, since an ant is only ever at a twig's end as it falls.
 fn happens(scene: Scene, observation: Observation) -> Bool {
+  claim every walk: Walk {
+    if walk.scene == scene {
+      is_true_of(walk, observation) == (result and is_possible(scene.layout, observation))
+    }
+  } by {
+    places_are_enough(walk, observation)
+  }
+
   frame = frame_at(scene, observation.time)
   frame.place(observation.ant) == observation.place
     and (observation.event is not :meets
@@ -73,16 +91,22 @@ spec fn is_possible(layout: Layout, observation: Observation) -> Bool {
   }
 }
 
-// `happens` only compares places, and that's enough to tell a sighting, a meeting or a fall.
-pub proof fn happens_means_true(walk: Walk, observation: Observation) {
-  claim is_true_of(walk, observation)
-    == (is_possible(walk.scene.layout, observation) and happens(walk.scene, observation))
+// Comparing places is enough to tell a sighting, a meeting or a fall.
+proof fn places_are_enough(walk: Walk, observation: Observation) {
+  spec ant = observation.ant
+  spec time = observation.time
+  claim if ant < walk.ant_count() and time < walk.frames.size {
+    frame = walk.frames[time]
+    is_true_of(walk, observation)
+      == (is_possible(walk.scene.layout, observation)
+        and frame.place(ant) == observation.place
+        and (observation.event is not :meets
+          or frame.place(walk.scene.layout.after(ant)) == observation.place))
+  }
 
-  Observation { ant, time, .. } = observation
   if ant < walk.ant_count() and time < walk.frames.size {
     frame = walk.frames[time]
     other = walk.scene.layout.after(ant)
-    prove frame_at(walk.scene, time) == frame
     same_place_is_meeting(frame, ant, other)
     if frame.track is :twig {
       if frame.meets_next(ant) { meets_on_twig(frame, time, ant) }
@@ -91,17 +115,20 @@ pub proof fn happens_means_true(walk: Walk, observation: Observation) {
   }
 }
 
-pub spec fn fits_alone(scene: Scene, observations: [Observation]) -> Bool {
-  fits(scene.layout, scene.headings, observations) and every other: List<Heading> {
-    if other.size == scene.headings.size and fits(scene.layout, other, observations) {
-      other == scene.headings
+// Ants that start on the same marks, but face any other way, don't do all that was observed.
+pub spec fn rules_out_others(scene: Scene, observations: [Observation]) -> Bool {
+  every other: Walk {
+    if other.scene.layout == scene.layout and all_true_of(other, observations) {
+      other.scene.headings == scene.headings
     }
   }
 }
 
 // Walks the ants for every choice of directions, so the time doubles with each ant.
 pub fn is_only_fit(scene: Scene, observations: [Observation]) -> Bool {
-  claim if result { fits_alone(scene, observations) }
+  claim if result {
+    fits(scene.layout, scene.headings, observations) and rules_out_others(scene, observations)
+  }
 
   fits(scene.layout, scene.headings, observations) and not has_rival(scene, observations, [])
 }
@@ -109,11 +136,11 @@ pub fn is_only_fit(scene: Scene, observations: [Observation]) -> Bool {
 // Whether directions that begin with `chosen`, and aren't the scene's own, fit the observations.
 fn has_rival(scene: Scene, observations: [Observation], chosen: List<Heading>) -> Bool {
   require chosen.size <= scene.headings.size
-  claim result or every other: List<Heading> {
-    if other.size == scene.headings.size
-        and other[..chosen.size] == chosen
-        and fits(scene.layout, other, observations) {
-      other == scene.headings
+  claim result or every other: Walk {
+    if other.scene.layout == scene.layout
+        and other.scene.headings[..chosen.size] == chosen
+        and all_true_of(other, observations) {
+      other.scene.headings == scene.headings
     }
   }
 
