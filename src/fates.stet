@@ -144,10 +144,8 @@ fn mark_after_lap(walk: Walk, ant: Int) -> Int {
   require walk.scene.layout.track is :hoop, 0 <= ant < walk.ant_count()
   claim is_on_mark(walk.scene, 1, ant, result)
 
-  frame = walk.frames[walk.frames[0].span]
-  prove frame.ants[ant].at % 2 == 0
-  prove frame.place(ant) % 2 == 0
-  frame.place(ant) / steps_per_cm
+  lap = walk.frames[0].span
+  walk.frames[lap].place(ant) / steps_per_cm
 }
 
 // Returns the ant that is on the host's starting mark after so many laps of a hoop.

@@ -148,7 +148,6 @@ pub proof fn same_place_is_meeting(frame: Frame, ant: Int, next: Int) {
   stay_in_order(frame, next, last)
   gap = frame.ants[next].at - frame.ants[ant].at + if next == 0 { frame.span } else { 0 }
   prove if frame.track is :hoop { 0 <= gap <= frame.span }
-  prove if frame.track is :hoop and gap == frame.span { last == 1 }
   prove if frame.track is :hoop {
     (frame.place(ant) == frame.place(next)) == (gap == 0 or gap == frame.span)
   }

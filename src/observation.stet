@@ -1,5 +1,5 @@
 // What someone saw later on, and whether that leaves only one choice of starting directions.
-import ./frame { frame_at, meets_on_twig, same_place_is_meeting, ticks_per_second }
+import ./frame { frame_at, same_place_is_meeting, ticks_per_second }
 import ./scene { Heading, Layout, Scene }
 import ./walk { Walk }
 
@@ -105,13 +105,7 @@ proof fn places_are_enough(walk: Walk, observation: Observation) {
   }
 
   if ant < walk.ant_count() and time < walk.frames.size {
-    frame = walk.frames[time]
-    other = walk.scene.layout.after(ant)
-    same_place_is_meeting(frame, ant, other)
-    if frame.track is :twig {
-      if frame.meets_next(ant) { meets_on_twig(frame, time, ant) }
-      if frame.meets_next(other) { meets_on_twig(frame, time, other) }
-    }
+    same_place_is_meeting(walk.frames[time], ant, walk.scene.layout.after(ant))
   }
 }
 

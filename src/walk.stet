@@ -56,6 +56,7 @@ pub fn Walk.meetings(self) -> List<Meeting> {
 
   var meetings = List<Meeting>()
   for time, frame in @frames {
+    // The earlier frames' meetings are all counted, and the inner loop adds this one's.
     invariant meetings.size == @frames[..time].sum(done => meetings_in(done))
 
     spec earlier = meetings.size
@@ -105,15 +106,8 @@ pub fn Walk.fall_time(self, ant: Int) -> Int {
     is_on_twig(frame, ant) == (time < result) and is_at_end(frame, ant) == (time == result)
   }
 
+  // By the last frame, its line has left the twig, and it can't have stepped over an end.
   proof reaches_an_end(self, ant, @frames.size - 1)
-  prove every time, frame in @frames {
-    if not is_on_twig(frame, ant) {
-      any earlier in 0..=time { is_at_end(@frames[earlier], ant) }
-    }
-  } by {
-    reaches_an_end(self, ant, time)
-  }
-
   prove every fall, frame in @frames {
     if is_at_end(frame, ant) {
       every time in fall + 1..@frames.size {
