@@ -24,12 +24,21 @@ pub type Fates { pub readonly walk: Walk, pub readonly questions: List<Question>
   claim every question in @questions { has_no_tie(@walk, question) }
   // Each answer is what the ants really do.
   claim every question in @questions { is_right(@walk, question) }
+  // The rules above aren't kept by asking nothing.
+  claim asks_enough(@walk, @questions)
 
 spec fn has_no_tie(walk: Walk, question: Question) -> Bool {
   match question {
     :first_off(fall) => walk.is_first_off(fall.ant)
     :last_off(fall) => walk.is_last_off(fall.ant)
     else => true
+  }
+}
+
+spec fn asks_enough(walk: Walk, questions: [Question]) -> Bool {
+  questions.size >= 2 and every ant in 0..walk.ant_count() {
+    (not walk.is_first_off(ant) or any question in questions { question is :first_off(_) })
+      and (not walk.is_last_off(ant) or any question in questions { question is :last_off(_) })
   }
 }
 
@@ -95,6 +104,7 @@ pub fn Fates.new(edit rng: Rng, take walk: Walk) -> Fates {
 fn twig_questions(edit rng: Rng, walk: Walk) -> List<Question> {
   require walk.scene.layout.track is :twig
   claim every question in result { has_no_tie(walk, question) and is_right(walk, question) }
+  claim asks_enough(walk, result)
 
   var questions = List<Question>()
   first = walk.first_off()
@@ -122,6 +132,7 @@ fn fall_of(walk: Walk, ant: Int) -> Fall {
 fn hoop_questions(edit rng: Rng, walk: Walk) -> List<Question> {
   require walk.scene.layout.track is :hoop
   claim every question in result { has_no_tie(walk, question) and is_right(walk, question) }
+  claim asks_enough(walk, result)
 
   scene = walk.scene
   ant = rng.below(walk.ant_count())

@@ -30,7 +30,11 @@ pub fn Walk.new(scene: Scene) -> Walk {
   Walk { scene, frames }
 }
 
-pub fn Walk.ant_count(self) -> Int { @scene.headings.size }
+pub fn Walk.ant_count(self) -> Int {
+  claim every frame in @frames { frame.ants.size == result }
+
+  @scene.headings.size
+}
 
 // Returns the meetings in order of time.
 pub fn Walk.meetings(self) -> List<Meeting> {
