@@ -30,18 +30,40 @@ a second. The exit code is 2 for a wrong option, and 1 if something couldn't be 
 - No ant ever passes another, on a twig or around a hoop. Each walks at the one speed, and turns just
   when it meets another.
 - Meeting times are exact. Ants can only meet on a half second, and the meetings that are calculated
-  are all of those in the first lap, and no others. That none is listed twice is only tested.
-- A question about who falls off first or last is only asked if one ant does so alone, and that ant
-  is the answer.
+  are all of those in the first lap, each once and in order of time. A twig has none after that lap,
+  and none beyond its ends.
+- Every ant falls off a twig within one lap, and never comes back.
+- Who falls off first or last is asked just when one ant does so alone, and that ant is the answer.
+- Every other answer about fates is what the ants do: when and at which end an ant falls, how often it
+  turns, how many meetings there are, who is where after whole laps, and the first lap that brings
+  everyone home.
+- Each observation is true: that ant is seen, meets its neighbor or falls off at that time and place.
+
+These proofs stop at the calculated answers and observations, before they're put into words or drawn.
+They're about runs that finish, and don't say that a puzzle is always found.
 
 ## What's checked on every run
 Exactly one choice of hidden directions fits the observations. Before a puzzle is shown, the ants are
-walked for every choice, and the program stops if another fits. It's proved that this check misses no
-choice and can't be skipped. Comparing an observation with where the ants are is only tested.
+walked for every choice, and the program stops if another fits. It's proved that this check can't be
+skipped, and that it misses no choice in which the ants would really be seen, meet and fall as
+observed. That it never has to stop the program is only tested.
 
 ## What's only tested
-- The other answers, and the key's reasons and deductions, against a model that has no collisions.
-- The printed questions, observations, answers and meetings. test/solve.py reads the sheets, solves
-  them collision by collision in exact fractions, and compares the keys.
-- The pictures, including that the zigzags and the straight lines make the same figure.
-- That a puzzle is always found, that its sheet leaves out the answers, and that a seed repeats it.
+The scripts in test/ read the saved sheets, from 2 ants on 3 cm up to the largest puzzles. They share
+no code with the program, and walk the ants collision by collision in exact fractions.
+
+| Script | What it checks |
+|-|-|
+| solve.py | The printed answers and meetings are right, and only the key's directions fit the printed observations. Above 8 ants, it only tries turning one ant at a time. |
+| reasons.py | The names, numbers and directions in the reasons for the fates are right. |
+| deductions.py | Each step of a deduction follows from those before it, and they end in the key's answer. |
+| lineups.py | Each drawn ant has the right name, mark and direction, and a hidden direction isn't shown. |
+| paths.py | The key's zigzags, straight lines, dots and rings are where its axes say they should be. |
+| words.py | A puzzle has its rules and its task and nothing else, and each SVG has its text's words. |
+| seeds.sh | 220 sets of options still make the puzzles that they always have. |
+
+The tests in src/ compare the walks, answers and clues with a model that has no collisions. They also
+cover the options, saving, how scenes and observations are chosen, and that a puzzle is always found.
+
+Nothing checks how the sheets look, such as whether crowded names overlap, or the key's general
+explanations of the trick and of counting.
