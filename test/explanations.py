@@ -6,7 +6,7 @@ Each sentence is listed with what it says about them, so a new one needs its mea
 import re
 from collections import namedtuple
 
-from sheets import Handouts
+from sheets import Handouts, samples
 
 # Where an ant starts, and where it and its straight line are later, all measured from one spot.
 Ant = namedtuple("Ant", "name sign start place line")
@@ -22,6 +22,24 @@ def ants_at(handouts, meetings, time, spot=0):
             start = mark + lap * sheet.length - spot
             ants.append(Ant(name, sign, start, start + moved, start + sign * time))
     return sorted(ants, key=lambda ant: ant.start)
+
+
+def trick_facts(handouts, meetings):
+    """Paths only bend at meetings, so these moments stand for all the others."""
+    sheet = handouts.sheet
+    times = {0, sheet.length, *(time for time, *_ in meetings)}
+    moments = {time: ants_at(handouts, meetings, time) for time in times}
+    return {
+        "When two ants turn back, it looks just as if they had walked through each other and swapped names.":
+            all({ant.sign for ant in moments[time] if sheet.wrapped(ant.line) == place} == {-1, 1}
+                for time, _, _, place in meetings),
+        "So ignore the meetings, and follow a straight line from each start: at every moment, there is an ant "
+        "on each line.":
+            all(sorted(sheet.wrapped(ant.place) for ant in ants) == sorted(sheet.wrapped(ant.line) for ant in ants)
+                for ants in moments.values()),
+        "To put the names back, remember that no ant ever passes another, so they stay in their starting order.":
+            all(ants == sorted(ants, key=lambda ant: ant.place) for ants in moments.values()),
+    }
 
 
 def counting_facts(handouts, meetings, observation):
@@ -53,9 +71,14 @@ def assert_true(paragraph, facts):
 def check(handouts):
     sheet, sections = handouts.sheet, handouts.key_sections()
     meetings = sheet.play(handouts.signs, sheet.length)[1]
-    for observation in handouts.observations:
-        assert_true(sections["Then count"][0], counting_facts(handouts, meetings, observation))
+    assert_true(sections["The trick"][0], trick_facts(handouts, meetings))
+    if "Then count" in sections:
+        for observation in handouts.observations:
+            assert_true(sections["Then count"][0], counting_facts(handouts, meetings, observation))
 
+
+for handouts in samples():
+    check(handouts)
 
 # At observation 2, Dot is within reach, but is on the line of Ada, who isn't and who faced right.
 check(Handouts("directions", "twig", 7, 60, 0))
