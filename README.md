@@ -57,6 +57,7 @@ no code with the program, and walk the ants collision by collision in exact frac
 | solve.py | The printed answers and meetings are right, and only the key's directions fit the printed observations. Above 8 ants, it only tries turning one ant at a time. |
 | reasons.py | The names, numbers and directions in the reasons for the fates are right. |
 | deductions.py | Each step of a deduction follows from those before it, and they end in the key's answer. |
+| explanations.py | Each sentence of the key's paragraphs on the trick and on counting is true of the ants. |
 | lineups.py | Each drawn ant has the right name, mark and direction, and a hidden direction isn't shown. |
 | paths.py | The key's zigzags, straight lines, dots and rings are where its axes say they should be. |
 | words.py | A puzzle has its rules and its task and nothing else, and each SVG has its text's words. |
@@ -65,5 +66,4 @@ no code with the program, and walk the ants collision by collision in exact frac
 The tests in src/ compare the walks, answers and clues with a model that has no collisions. They also
 cover the options, saving, how scenes and observations are chosen, and that a puzzle is always found.
 
-Nothing checks how the sheets look, such as whether crowded names overlap, or the key's general
-explanations of the trick and of counting.
+Nothing checks how the sheets look, such as whether crowded names overlap.

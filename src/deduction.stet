@@ -11,8 +11,8 @@ pub data Clue {
   left_ant: Int?,      // the ant at `left_mark`, which must have faced right
   right_ant: Int?,     // the ant at `right_mark`, which must have faced left
   between: List<Int>,  // the ants that start strictly between those marks
-  // The ants from `left_mark` up to the observed one, which stay on its left. Only an ant in
-  // `between` that faces left has a line that can carry one of them, so there are as many of those.
+  // The ants from `left_mark` up to the observed one, which stay on its left. Just as many lines
+  // from within reach pass on its left, and those belong to the ants in `between` that face left.
   on_left: List<Int>,
 }
 

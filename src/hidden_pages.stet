@@ -106,11 +106,13 @@ fn rule_out(layout: Layout, mark: Int) -> Text {
 
 fn how_to_count(layout: Layout) -> Text {
   left = direction(layout.track, :left)
+  endless = if layout.track is :twig { "twig going on past its ends" } else { "hoop unrolled" }
   """
-    Take the ants that start close enough to reach an observation in time. Some of them are on the
-    {left} side of the ant that it names first, and they stay there. Each of those needs a line that
-    passes on the {left} side of the spot, and such a line belongs to an ant that faced {left} and
-    started strictly between the observation's two marks. So the two numbers are equal.
+    Picture the {endless}. Leave out any ant that starts too far away to reach an observation in
+    time, since neither it nor its line gets to the spot. Of the rest, count the ants on the {left}
+    side of the one that the observation names first. They stay on that side, so just as many of the
+    remaining lines pass on the {left} side of the spot, whoever is on them by then. Those lines belong
+    to the ants that faced {left} and started strictly between the observation's two marks.
     """
 }
 

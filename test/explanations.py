@@ -43,22 +43,25 @@ def trick_facts(handouts, meetings):
 
 
 def counting_facts(handouts, meetings, observation):
-    left = handouts.sheet.direction(-1)
+    left, is_hoop = handouts.sheet.direction(-1), handouts.sheet.is_hoop
     ants = ants_at(handouts, meetings, observation.time, observation.place)
     near = [ant for ant in ants if abs(ant.start) <= observation.time]
     [observed] = [ant for ant in near if ant.name == observation.name]
     on_left = [ant for ant in near if ant.start < observed.start]
-    counted = [ant for ant in near if ant.sign < 0 and abs(ant.start) < observation.time]
+    passing_left = [ant for ant in near if ant.line < 0]
     return {
-        "Take the ants that start close enough to reach an observation in time.":
+        "Picture the hoop unrolled." if is_hoop else "Picture the twig going on past its ends.":
             observed.place == 0,
-        f"Some of them are on the {left} side of the ant that it names first, and they stay there.":
+        "Leave out any ant that starts too far away to reach an observation in time, since neither it nor its line "
+        "gets to the spot.":
+            all(ant.start * ant.place > 0 and ant.start * ant.line > 0 for ant in ants if ant not in near),
+        f"Of the rest, count the ants on the {left} side of the one that the observation names first.":
             [ant for ant in near if ant.place < 0] == on_left,
-        f"Each of those needs a line that passes on the {left} side of the spot, and such a line belongs to "
-        f"an ant that faced {left} and started strictly between the observation's two marks.":
-            all(any(ant.place == owner.line for owner in counted) for ant in on_left),
-        "So the two numbers are equal.":
-            len(counted) == len(on_left),
+        f"They stay on that side, so just as many of the remaining lines pass on the {left} side of the spot, "
+        "whoever is on them by then.":
+            len(passing_left) == len(on_left),
+        f"Those lines belong to the ants that faced {left} and started strictly between the observation's two marks.":
+            passing_left == [ant for ant in near if ant.sign < 0 and abs(ant.start) < observation.time],
     }
 
 
