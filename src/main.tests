@@ -1,5 +1,5 @@
 // These tests run the real main on a simulated machine.
-import server/scenarios { CommandResult, read_file, run_command, write_file }
+import server/scenarios { CommandResult, check_concurrent, read_file, run_command, write_file }
 
 fn with_tool(scene: fn()) { scenarios.run(main, autostart: false, scene) }
 
@@ -105,4 +105,8 @@ test "without a seed, each run makes a new puzzle" with scenarios {
   with_tool(() => {
     expect Set.of(List.filled_by(3, _ => run_command("").stdout)).size > 1
   })
+}
+
+test "two runs that save in one folder leave a puzzle with its own key" with scenarios {
+  with_tool(() => check_concurrent("--seed 1 --out week", "--seed 2 --out week"))
 }
