@@ -32,3 +32,4 @@
 - A hoop's key draws and lists one lap, even if a question asks about more.
 - `--out` replaces its four files one at a time. After an interrupted run, the line under each title
   shows which belong together.
+- Runs that save to the same folder take turns, unless its disk has no locks.

@@ -44,6 +44,9 @@ fn make(options: Options, seed: Size) -> Handouts {
 
 fn save(handouts: Handouts, folder: Path) {
   io.make_folders(folder)
+
+  // Runs take turns, or one's puzzle could get the other's key.
+  _lock: io.Lock? = io.lock("{folder}/") catch io.Error { reason: :unsupported, .. } { none }
   io.save("{folder}/puzzle.svg", to_svg(handouts.puzzle))
   io.save("{folder}/puzzle.txt", handouts.puzzle.to_text())
   io.save("{folder}/key.svg", to_svg(handouts.key))

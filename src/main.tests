@@ -1,5 +1,7 @@
 // These tests run the real main on a simulated machine.
-import server/scenarios { CommandResult, check_concurrent, read_file, run_command, write_file }
+import server/scenarios {
+  CommandResult, check_concurrent, main_host, read_file, run_command, write_file,
+}
 
 fn with_tool(scene: fn()) { scenarios.run(main, autostart: false, scene) }
 
@@ -109,4 +111,11 @@ test "without a seed, each run makes a new puzzle" with scenarios {
 
 test "two runs that save in one folder leave a puzzle with its own key" with scenarios {
   with_tool(() => check_concurrent("--seed 1 --out week", "--seed 2 --out week"))
+}
+
+test "a disk that has no locks can still be saved to" with scenarios {
+  with_tool(() => {
+    main_host().edit_disk(disk => { disk.has_flock = false })
+    expect run_command("--out week").exit_code == 0 and read_file("week/key.txt") is not none
+  })
 }
