@@ -119,3 +119,17 @@ test "a disk that has no locks can still be saved to" with scenarios {
     expect run_command("--out week").exit_code == 0 and read_file("week/key.txt") is not none
   })
 }
+
+fn sheets_in(folder: Str) -> List<Text?> {
+  ["puzzle.svg", "puzzle.txt", "key.svg", "key.txt"].map(name => read_file("{folder}/{name}"))
+}
+
+test "a key that can't be saved leaves the old puzzle with its key" with scenarios {
+  with_tool(() => {
+    _ = run_command("--seed 1 --out week")
+    before = sheets_in("week")
+    main_host().edit_disk(disk => { disk.max_file_size = 17_000 })  // Only key.svg is larger.
+    expect run_command("--seed 2 --out week").exit_code == 1
+    expect sheets_in("week") == before
+  })
+}
