@@ -1,4 +1,5 @@
 // These tests run the real main on a simulated machine.
+import file_details
 import server/scenarios {
   CommandResult, check_concurrent, main_host, read_file, run_command, write_file,
 }
@@ -120,9 +121,9 @@ test "a disk that has no locks can still be saved to" with scenarios {
   })
 }
 
-fn sheets_in(folder: Str) -> List<Text?> {
-  ["puzzle.svg", "puzzle.txt", "key.svg", "key.txt"].map(name => read_file("{folder}/{name}"))
-}
+const sheet_names = ["puzzle.svg", "puzzle.txt", "key.svg", "key.txt"]
+
+fn sheets_in(folder: Str) -> List<Text?> { sheet_names.map(name => read_file("{folder}/{name}")) }
 
 test "a key that can't be saved leaves the old puzzle with its key" with scenarios {
   with_tool(() => {
@@ -131,5 +132,33 @@ test "a key that can't be saved leaves the old puzzle with its key" with scenari
     main_host().edit_disk(disk => { disk.max_file_size = 17_000 })  // Only key.svg is larger.
     expect run_command("--seed 2 --out week").exit_code == 1
     expect sheets_in("week") == before
+  })
+}
+
+// Saves a new puzzle over an old one, after `hinder` has run. Returns whether that worked.
+fn replace_all_or_none(hinder: fn()) -> Bool {
+  _ = run_command("--seed 2 --out wanted")
+  _ = run_command("--seed 1 --out week")
+  before = sheets_in("week")
+  hinder()
+
+  is_saved = run_command("--seed 2 --out week").exit_code == 0
+  expect sheets_in("week") == if is_saved { sheets_in("wanted") } else { before }
+  expect io.list_names("week").size == sheet_names.size
+  is_saved
+}
+
+test "wherever the disk fills up, a run replaces all of the sheets or none" with scenarios {
+  with_tool(() => {
+    room = 1000 * each(0..42)
+    is_saved = replace_all_or_none(() => main_host().edit_disk(disk => { disk.free_bytes = room }))
+    if room >= 40_000 { expect is_saved }  // The new sheets take less than that.
+  })
+}
+
+test "if any sheet is read-only, none is replaced" with scenarios {
+  with_tool(() => {
+    name = each(sheet_names)
+    expect not replace_all_or_none(() => file_details.chmod("week/{name}", 0o444))
   })
 }
