@@ -5,6 +5,9 @@
   1,000 cm. With hidden directions it has at most 16, because every choice of directions is tried,
   and more ants would need more than "a few" observations. Is that enough?
 - The spec's last line mentions sound, but nothing in the puzzle makes any, so there is no WAV.
+- `--out` writes its four files in full, and then renames them into place one by one. A kill, a power
+  cut or a disk error in that moment can still leave a puzzle beside another's key, and the line under
+  each title then shows which belong together. Is that enough, or should each puzzle get a new folder?
 
 ## Rules that must always hold
 1. Meeting times are exact: nothing is rounded, and no meeting is missed or made up.
@@ -30,6 +33,6 @@
   counting, and that way needs every observation. A cleverer argument may need fewer.
 - A sighting is never at a moment when that ant could be meeting another.
 - A hoop's key draws and lists one lap, even if a question asks about more.
-- `--out` replaces its four files one at a time. After an interrupted run, the line under each title
-  shows which belong together.
+- If `--out` can't write one of its four files, it replaces none of them. That includes a file that's
+  read-only or a symbolic link.
 - Runs that save to the same folder take turns, unless its disk has no locks.

@@ -1,5 +1,6 @@
 // The command: reads the options, makes one puzzle, and prints or saves it.
 import cli
+import file_changes
 import io
 import random
 import ./fates
@@ -42,15 +43,24 @@ fn make(options: Options, seed: Size) -> Handouts {
   }
 }
 
-fn save(handouts: Handouts, folder: Path) {
-  io.make_folders(folder)
+fn save(handouts: Handouts, path: Path) {
+  sheets = [
+    ("puzzle.svg", to_svg(handouts.puzzle)),
+    ("puzzle.txt", handouts.puzzle.to_text()),
+    ("key.svg", to_svg(handouts.key)),
+    ("key.txt", handouts.key.to_text()),
+  ]
+  folder = io.Folder.open_or_create(path)
 
   // Runs take turns, or one's puzzle could get the other's key.
-  _lock: io.Lock? = io.lock("{folder}/") catch io.Error { reason: :unsupported, .. } { none }
-  io.save("{folder}/puzzle.svg", to_svg(handouts.puzzle))
-  io.save("{folder}/puzzle.txt", handouts.puzzle.to_text())
-  io.save("{folder}/key.svg", to_svg(handouts.key))
-  io.save("{folder}/key.txt", handouts.key.to_text())
+  _lock: io.Lock? = folder.lock() catch io.Error { reason: :unsupported, .. } { none }
+
+  // No old sheet is replaced until all the new ones have been written.
+  file_changes.save_many((edit batch) => {
+    for (name, text) in sheets {
+      batch.stage(folder, name, file_changes.SaveOptions { mode: 0o666 }, add => add(text))
+    }
+  })
 }
 
 fn main() -> u8 {

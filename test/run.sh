@@ -13,3 +13,11 @@ code=0
 "$PROGRAM" --ants 1 2> err || code=$?
 test "$code" = 2
 grep -q -e '--ants' err
+
+# New sheets get the usual permissions, and a key that was made private stays so.
+umask 022
+"$PROGRAM" --out week > printed
+chmod 600 week/key.txt
+"$PROGRAM" --out week > printed
+test "$(ls -l week/puzzle.txt | cut -c 1-10)" = -rw-r--r--
+test "$(ls -l week/key.txt | cut -c 1-10)" = -rw-------
