@@ -125,16 +125,6 @@ const sheet_names = ["puzzle.svg", "puzzle.txt", "key.svg", "key.txt"]
 
 fn sheets_in(folder: Str) -> List<Text?> { sheet_names.map(name => read_file("{folder}/{name}")) }
 
-test "a key that can't be saved leaves the old puzzle with its key" with scenarios {
-  with_tool(() => {
-    _ = run_command("--seed 1 --out week")
-    before = sheets_in("week")
-    main_host().edit_disk(disk => { disk.max_file_size = 17_000 })  // Only key.svg is larger.
-    expect run_command("--seed 2 --out week").exit_code == 1
-    expect sheets_in("week") == before
-  })
-}
-
 // Saves a new puzzle over an old one, after `hinder` has run. Returns whether that worked.
 fn replace_all_or_none(hinder: fn()) -> Bool {
   _ = run_command("--seed 2 --out wanted")
@@ -160,5 +150,13 @@ test "if any sheet is read-only, none is replaced" with scenarios {
   with_tool(() => {
     name = each(sheet_names)
     expect not replace_all_or_none(() => file_details.chmod("week/{name}", 0o444))
+  })
+}
+
+test "a key that can't be saved leaves the old puzzle with its key" with scenarios {
+  with_tool(() => {
+    expect not replace_all_or_none(() => {
+      main_host().edit_disk(disk => { disk.max_file_size = 17_000 })  // Only key.svg is larger.
+    })
   })
 }
