@@ -3,11 +3,16 @@
 ## Open questions
 - The spec gives no sizes. A puzzle has 2 to 26 ants, one for each initial, on a track of up to
   1,000 cm. With hidden directions it has at most 16, because every choice of directions is tried,
-  and more ants would need more than "a few" observations. Is that enough?
+  and 16 ants can already need 8 observations, where 7 ants need 2 to 4. Are those sizes enough, and
+  is 8 still "a few"?
 - The spec's last line mentions sound, but nothing in the puzzle makes any, so there is no WAV.
 - `--out` writes its four files in full, and then renames them into place one by one. A kill, a power
   cut or a disk error in that moment can still leave a puzzle beside another's key, and the line under
   each title then shows which belong together. Is that enough, or should each puzzle get a new folder?
+- The puzzle sheet shows its seed, so a pupil who has the program can print the key. Should the seed
+  be on the key alone? A puzzle whose key wasn't kept could then never be made again.
+- Two observations can be so close that one's ring in the key's chart clips the other's number, as in
+  `--ask directions --seed 2390`. That's rare. Should numbers move off their spots to make room?
 
 ## Rules that must always hold
 1. Meeting times are exact: nothing is rounded, and no meeting is missed or made up.

@@ -64,6 +64,7 @@ no code with the program, and walk the ants collision by collision in exact frac
 | seeds.sh | 220 sets of options still make the puzzles that they always have. |
 
 The tests in src/ compare the walks, answers and clues with a model that has no collisions. They also
-cover the options, saving, how scenes and observations are chosen, and that a puzzle is always found.
+cover the options, how scenes and observations are chosen, that the observations are few, and that a
+puzzle is always found. Saving is tested with a full disk, read-only files and two runs at once.
 
 Nothing checks how the sheets look, such as whether crowded names overlap.
