@@ -1,47 +1,72 @@
-// The command: reads the options, makes one puzzle, and prints or saves it.
+// The command: reads the options, makes one puzzle or a whole lesson, and prints or saves it.
 import cli
 import file_changes
 import io
-import random
-import ./fates
-import ./fates_pages
+import printf
+import system
 import ./hidden { max_hidden_ants }
-import ./hidden_pages
-import ./page { Handouts }
+import ./lesson
+import ./lesson_lines { BadLine }
+import ./page { Handouts, Page }
 import ./page_svg { to_svg }
 import ./placing { Plan }
+import ./puzzle { Kind, Puzzle }
 import ./scene { AntCount, Length, Track }
 
 // Makes a puzzle about ants that turn back whenever they meet.
 data Options {
-  ask: Kind = :fates,   // what becomes of the ants, or which way they were facing
-  on: Track = :twig,    // what the ants walk on
-  ants: AntCount = 7,   // how many ants
-  length: Length = 60,  // the length of the twig or hoop
-  seed: Size?,          // which puzzle to make, or else a new one each time
-  key: Bool,            // print the key after the puzzle
-  out: cli.File?,       // also save the puzzle and its key in this folder, as SVG and as text
+  ask: Kind?,         // what becomes of the ants, by default, or which way they were facing
+  on: Track?,         // what the ants walk on, a twig by default
+  ants: AntCount?,    // how many ants, 7 by default
+  length: Length?,    // the length of the twig or hoop, 60 by default
+  seed: Size?,        // which puzzle to make, or else a new one each time
+  lesson: cli.File?,  // make the puzzles that this file describes, in place of the options above
+  key: Bool,          // print the key after the puzzle
+  out: cli.File?,     // also save the puzzle and its key in this folder, as SVG and as text
 }
-  where ants < length, "--length has to be more than --ants, so that each ant has its own mark",
-    ask is :fates or ants <= max_hidden_ants, "--ask directions takes at most 16 ants"
+  where lesson is none
+      or (ask is none and on is none and ants is none and length is none and seed is none),
+    "--lesson can't be used with --ask, --on, --ants, --length or --seed",
+    lesson is none or out is none, "a lesson can't be saved yet",
+    (ants else usual_ants) < (length else usual_length),
+    "--length has to be more than --ants, so that each ant has its own mark",
+    ask != :directions or (ants else usual_ants) <= max_hidden_ants,
+    "--ask directions takes at most 16 ants"
 
 Options is cli.Cli {
-  ask as "--ask", on as "--on", length as "--length CM", out as "--out FOLDER"
+  ask as "--ask",
+  on as "--on",
+  length as "--length CM",
+  lesson as "--lesson FILE",
+  out as "--out FOLDER"
 }
 
-type Kind = fates | directions
-
+const usual_ants = 7
+const usual_length = 60
 const fresh_seeds = 1_000_000  // This keeps a seed short enough to copy from a printed sheet.
 
-fn make(options: Options, seed: Size) -> Handouts {
-  plan = Plan { track: options.on, ants: options.ants, length: options.length }
-  recipe = "ants --ask {options.ask} --on {plan.track} --ants {plan.ants} --length {plan.length} --seed {seed}"
-  var rng = random.new(seed)
-  match options.ask {
-    :fates => fates_pages.handouts(fates.random_fates(edit rng, plan), recipe)
-    :directions => hidden_pages.handouts(hidden.random_hidden(edit rng, plan), recipe)
+fn make_puzzle(options: Options) -> Handouts {
+  kind = options.ask else :fates
+  plan = Plan {
+    track: options.on else :twig,
+    ants: options.ants else usual_ants,
+    length: options.length else usual_length,
   }
+
+  seed = options.seed else Random.below(fresh_seeds)
+  recipe =
+    "ants --ask {kind} --on {plan.track} --ants {plan.ants} --length {plan.length} --seed {seed}"
+  Puzzle.from_seed(kind, plan, seed).handouts(recipe)
 }
+
+fn make_lesson(file: cli.File) -> List<Handouts> {
+  // A comment may be in any encoding, since it's ignored.
+  puzzles = lesson.read(io.read(file.path()).utf8_lossy())
+  name = file.text().cut_last('/').1 else file.text()
+  lesson.handouts(puzzles, printf.replace_control_chars(name))
+}
+
+fn joined(pages: [Page]) -> Text { pages.map(page => page.to_text()).join("\n\n") }
 
 fn save(handouts: Handouts, path: Path) {
   sheets = [
@@ -65,14 +90,23 @@ fn save(handouts: Handouts, path: Path) {
 
 fn main() -> u8 {
   options = cli.read<Options>("ants") catch e { return cli.report(e) }
-  handouts = make(options, options.seed else Random.below(fresh_seeds))
-
-  if options.out is some(folder) {
-    save(handouts, folder.path()) catch e { return io.report(1, "ants: {e}") }
+  handouts: List<Handouts> = if options.lesson is some(file) {
+    make_lesson(file) catch e {
+      return match e {
+        BadLine(bad) => io.report(2, "ants: line {bad.number}: {system.unquoted_line(bad.problem)}")
+        io.Error(reason) => io.report(1, "ants: {reason}")
+      }
+    }
+  } else {
+    [make_puzzle(options)]
   }
 
-  var text = handouts.puzzle.to_text()
-  if options.key { text.add("\n\n{handouts.key.to_text()}") }
+  if options.out is some(folder) {
+    save(handouts[0], folder.path()) catch e { return io.report(1, "ants: {e}") }
+  }
+
+  var text = joined(handouts.map(sheets => sheets.puzzle))
+  if options.key { text.add("\n\n{joined(handouts.map(sheets => sheets.key))}") }
   io.write_stdout(text) catch e { return io.report(1, "ants: the output is incomplete: {e}") }
 
   0

@@ -160,3 +160,57 @@ test "a key that can't be saved leaves the old puzzle with its key" with scenari
     })
   })
 }
+
+fn run_lesson(file: Str, options: Str = "") -> CommandResult {
+  write_file("spring/week.txt", file)
+  run_command("--lesson spring/week.txt {options}")
+}
+
+// Returns the puzzle and the key that these options make, as they'd be in a lesson.
+fn retitled(options: Str, number: Str) -> List<Text> {
+  _ = run_command("{options} --out alone")
+  ["puzzle", "key"].map(name => {
+    lines =
+      (read_file("alone/{name}.txt") else panic("not saved")).split('\n').map(line => "{line}")
+    "Puzzle {number}: {lines[0]}\n(ants --lesson week.txt)\n{lines[2..].join("\n")}"
+  })
+}
+
+test "a lesson prints its seeds' own puzzles, and then all the keys" with scenarios {
+  with_tool(() => {
+    first = retitled("--on twig --length 20 --ants 3 --seed 5", "1 of 2")
+    second = retitled("--on hoop --length 60 --ants 4 --seed 3", "2 of 2")
+    file = "twig 20: 3 ants seed 5\nhoop 60: 4 ants seed 3\n"
+    expect run_lesson(file) == CommandResult { stdout: "{first[0]}\n\n{second[0]}" }
+    expect run_lesson(file, "--key").stdout
+      == [first[0], second[0], first[1], second[1]].join("\n\n")
+  })
+}
+
+test "a bad lesson exits with 2, and an unreadable one with 1" with scenarios {
+  with_tool(() => {
+    expect run_lesson("twig 20: 3 ants seed 5\n\nhoop 2: 2 ants seed 1\n") == CommandResult {
+      exit_code: 2,
+      stderr: "ants: line 3: the length has to be from 3 to 1000 cm\n",
+    }
+
+    path = each("missing.txt", "spring")
+    result = run_command("--lesson {path}")
+    expect result.exit_code == 1 and result.stdout == "" and result.stderr.contains(path)
+  })
+}
+
+test "a comment needn't be UTF-8" with scenarios {
+  with_tool(() => {
+    write_file("week.txt", concat(["# caf", [0xe9], "\ntwig 20: 3 ants seed 5\n"]))
+    expect run_command("--lesson week.txt").exit_code == 0
+  })
+}
+
+test "a lesson takes none of a single puzzle's options, even at their defaults" with scenarios {
+  with_tool(() => {
+    option = each("--ask fates", "--on twig", "--ants 7", "--length 60", "--length 3", "--seed 1")
+    result = run_lesson("twig 20: 3 ants seed 5", option)
+    expect result.exit_code == 2 and result.stdout == "" and result.stderr.contains("--lesson")
+  })
+}

@@ -1,0 +1,44 @@
+// Makes the puzzles that a lesson file describes. Each line is judged in full before the next is
+// looked at, so that a failure names the first bad one.
+import ./lesson_lines { BadLine, Line, lines_of }
+import ./page { Handouts, Page }
+import ./puzzle { Puzzle }
+
+const max_puzzles = 12
+
+pub fn read(file: Str) -> List<Puzzle> {
+  lines = lines_of(file)
+  if lines.is_empty() {
+    fail BadLine { number: 1, problem: "the lesson has no puzzles" }
+  }
+
+  var puzzles = List<Puzzle>(), start = 0
+  for end in 1..=lines.size {
+    if end < lines.size and not lines[end].starts_puzzle() { continue }
+    if puzzles.size == max_puzzles {
+      fail lines[start].bad("a lesson has at most {max_puzzles} puzzles")
+    }
+
+    puzzles.push(read_puzzle(lines[start], lines[start + 1..end]))
+    start = end
+  }
+
+  puzzles
+}
+
+// This is given nothing but the puzzle's own lines, so it can't depend on the rest of the lesson.
+fn read_puzzle(top: Line, questions: [Line]) -> Puzzle uses nothing {
+  :seeded(plan, seed) = top.ants()
+  if questions.first() is some(line) { fail line.bad("this isn't a puzzle") }
+  Puzzle.from_seed(:fates, plan, seed)
+}
+
+pub fn handouts(puzzles: [Puzzle], file_name: Str) -> List<Handouts> {
+  List.filled_by(puzzles.size, index => {
+    var sheets = puzzles[index].handouts("ants --lesson {file_name}")
+    number = "Puzzle {index + 1} of {puzzles.size}: "
+    sheets.puzzle.title.insert(0, number)
+    sheets.key.title.insert(0, number)
+    sheets
+  })
+}
