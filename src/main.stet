@@ -7,7 +7,7 @@ import system
 import ./hidden { max_hidden_ants }
 import ./lesson
 import ./lesson_lines { BadLine }
-import ./page { Handouts, Page }
+import ./page { Handouts }
 import ./page_svg { to_svg }
 import ./placing { Plan }
 import ./puzzle { Kind, Puzzle }
@@ -27,7 +27,6 @@ data Options {
   where lesson is none
       or (ask is none and on is none and ants is none and length is none and seed is none),
     "--lesson can't be used with --ask, --on, --ants, --length or --seed",
-    lesson is none or out is none, "a lesson can't be saved yet",
     (ants else usual_ants) < (length else usual_length),
     "--length has to be more than --ants, so that each ant has its own mark",
     ask != :directions or (ants else usual_ants) <= max_hidden_ants,
@@ -66,15 +65,33 @@ fn make_lesson(file: cli.File) -> List<Handouts> {
   lesson.handouts(puzzles, printf.replace_control_chars(name))
 }
 
-fn joined(pages: [Page]) -> Text { pages.map(page => page.to_text()).join("\n\n") }
+fn puzzles_text(handouts: [Handouts]) -> Text {
+  handouts.map(sheets => sheets.puzzle.to_text()).join("\n\n")
+}
 
-fn save(handouts: Handouts, path: Path) {
-  sheets = [
-    ("puzzle.svg", to_svg(handouts.puzzle)),
-    ("puzzle.txt", handouts.puzzle.to_text()),
-    ("key.svg", to_svg(handouts.key)),
-    ("key.txt", handouts.key.to_text()),
-  ]
+fn keys_text(handouts: [Handouts]) -> Text {
+  handouts.map(sheets => sheets.key.to_text()).join("\n\n")
+}
+
+// Returns the name and the contents of each file to save.
+fn files_for(handouts: [Handouts], is_lesson: Bool) -> List<(Text, Text)> {
+  var files = List<(Text, Text)>()
+  for index, sheets in handouts {
+    number = if is_lesson { "-{index + 1}" } else { "" }
+    files.push(("puzzle{number}.svg", to_svg(sheets.puzzle)))
+    files.push(("key{number}.svg", to_svg(sheets.key)))
+  }
+
+  files.push(("puzzle.txt", puzzles_text(handouts)))
+  files.push(("key.txt", keys_text(handouts)))
+  files
+}
+
+fn would_replace(files: [(Text, Text)], folder: Path, other: Path) -> Bool {
+  files.any(((name, _)) => io.is_same_file("{folder}/{name}", other))
+}
+
+fn save(files: [(Text, Text)], path: Path) {
   folder = io.Folder.open_or_create(path)
 
   // Runs take turns, or one's puzzle could get the other's key.
@@ -82,7 +99,7 @@ fn save(handouts: Handouts, path: Path) {
 
   // No old sheet is replaced until all the new ones have been written.
   file_changes.save_many((edit batch) => {
-    for (name, text) in sheets {
+    for (name, text) in files {
       batch.stage(folder, name, file_changes.SaveOptions { mode: 0o666 }, add => add(text))
     }
   })
@@ -102,11 +119,20 @@ fn main() -> u8 {
   }
 
   if options.out is some(folder) {
-    save(handouts[0], folder.path()) catch e { return io.report(1, "ants: {e}") }
+    files = files_for(handouts, is_lesson: options.lesson is not none)
+    {
+      if options.lesson is some(file) and would_replace(files, folder.path(), file.path()) {
+        return io.report(2, "ants: --out would save over the lesson's own file")
+      }
+
+      save(files, folder.path())
+    } catch e {
+      return io.report(1, "ants: {e}")
+    }
   }
 
-  var text = joined(handouts.map(sheets => sheets.puzzle))
-  if options.key { text.add("\n\n{joined(handouts.map(sheets => sheets.key))}") }
+  var text = puzzles_text(handouts)
+  if options.key { text.add("\n\n{keys_text(handouts)}") }
   io.write_stdout(text) catch e { return io.report(1, "ants: the output is incomplete: {e}") }
 
   0

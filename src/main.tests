@@ -214,3 +214,66 @@ test "a lesson takes none of a single puzzle's options, even at their defaults" 
     expect result.exit_code == 2 and result.stdout == "" and result.stderr.contains("--lesson")
   })
 }
+
+const two_puzzles = "twig 20: 3 ants seed 5\nhoop 60: 4 ants seed 3\n"
+
+fn files_in(folder: Path) -> List<(Text, Text)> {
+  io.list_names(folder).map(name => (name, io.read_text("{folder}/{name}")))
+}
+
+test "--out saves a lesson's text together, and its pictures one at a time" with scenarios {
+  with_tool(() => {
+    _ = run_lesson("twig 9: 2 ants seed 1\n".repeat(3), "--out week")
+    old_sheet = read_file("week/puzzle-3.svg")
+    write_file("week/puzzle.svg", "mine")
+
+    printed = run_lesson(two_puzzles, "--key --out week").stdout
+    expect printed == "{io.read_text("week/puzzle.txt")}\n\n{io.read_text("week/key.txt")}"
+    expect io.read_text("week/puzzle.txt") == run_lesson(two_puzzles).stdout
+    for (name, title) in [
+      ("puzzle-1", "1 of 2: Ants on a Twig"),
+      ("puzzle-2", "2 of 2: Ants on a Hoop"),
+      ("key-1", "1 of 2: Ants on a Twig: the key"),
+      ("key-2", "2 of 2: Ants on a Hoop: the key"),
+    ] {
+      expect io.read_text("week/{name}.svg").contains("<title>Puzzle {title}</title>")
+    }
+
+    expect io.list_names("week").size == 9
+    expect read_file("week/puzzle.svg") == "mine" and read_file("week/puzzle-3.svg") == old_sheet
+  })
+}
+
+test "if any of a lesson's files is read-only, none is replaced" with scenarios {
+  with_tool(() => {
+    _ = run_lesson("twig 9: 2 ants seed 1\n".repeat(2), "--out week")
+    before = files_in("week")
+    file_details.chmod("week/{before[each(0..6)].0}", 0o444)
+    result = run_lesson(two_puzzles, "--out week")
+    expect result.exit_code == 1 and result.stdout == "" and files_in("week") == before
+  })
+}
+
+test "a bad lesson saves nothing" with scenarios {
+  with_tool(() => {
+    expect run_lesson("{two_puzzles}twig 2", "--out week").exit_code == 2 and not io.exists("week")
+  })
+}
+
+test "a lesson isn't saved over its own file" with scenarios {
+  with_tool(() => {
+    name = each("puzzle.txt", "key.txt", "key-2.svg")
+    write_file("week/{name}", two_puzzles)
+    result = run_command("--lesson week/{name} --out ./week/")
+    expect result.exit_code == 2 and result.stdout == ""
+    expect files_in("week") == [("{name}", "{two_puzzles}")]
+  })
+}
+
+test "two lessons that are saved in one folder at once aren't mixed" with scenarios {
+  with_tool(() => {
+    write_file("one.txt", "twig 9: 2 ants seed 1\n".repeat(2))
+    write_file("two.txt", two_puzzles)
+    check_concurrent("--lesson one.txt --out week", "--lesson two.txt --out week")
+  })
+}
