@@ -34,6 +34,7 @@ pub fn handouts(fates: Fates, recipe: Str) -> Handouts {
   Handouts {
     puzzle: Page { title, recipe, blocks: puzzle },
     key: Page { title: "{title}: the key", recipe, blocks: key },
+    answers: fates.questions.map(question => answer(layout, question)),
   }
 }
 

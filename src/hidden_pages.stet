@@ -5,7 +5,7 @@ import ./hidden { Hidden }
 import ./observation { Observation }
 import ./page { Block, Handouts, Page }
 import ./phrases { centimeters, direction, names, seconds }
-import ./scene { Layout }
+import ./scene { Heading, Layout }
 import ./story
 
 pub fn handouts(puzzle: Hidden, recipe: Str) -> Handouts {
@@ -14,7 +14,12 @@ pub fn handouts(puzzle: Hidden, recipe: Str) -> Handouts {
   Handouts {
     puzzle: Page { title, recipe, blocks: puzzle_blocks(layout, puzzle.observations) },
     key: Page { title: "{title}: the key", recipe, blocks: key_blocks(puzzle) },
+    answers: [short_answer(puzzle.walk.scene.headings)],
   }
+}
+
+fn short_answer(headings: [Heading]) -> Text {
+  List.filled_by(headings.size, ant => "{name(ant)} {headings[ant].letter}").join(", ") + "."
 }
 
 // This isn't given the directions, so it can't give them away.

@@ -30,3 +30,5 @@ test "a count says who is on the left, and what follows" {
   expect explain_count(layout, fall, Count { clue: 1, settled: [1], heading: :left, opposed: [0] })
     == "In observation 2, only Ada is within reach on the left side of Bo. So exactly 1 of Ada and Bo faced left. We know that Ada faced right, so Bo faced left."
 }
+
+expect short_answer([:right, :left]) == "Ada R, Bo L."

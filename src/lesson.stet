@@ -42,3 +42,12 @@ pub fn handouts(puzzles: [Puzzle], file_name: Str) -> List<Handouts> {
     sheets
   })
 }
+
+pub fn marking_list(handouts: [Handouts]) -> Text {
+  var list = ""
+  for puzzle, sheets in handouts {
+    for question, answer in sheets.answers { list.add("{puzzle + 1}.{question + 1} {answer}\n") }
+  }
+
+  list
+}

@@ -22,11 +22,14 @@ data Options {
   seed: Size?,        // which puzzle to make, or else a new one each time
   lesson: cli.File?,  // make the puzzles that this file describes, in place of the options above
   key: Bool,          // print the key after the puzzle
+  answers: Bool,      // print only a lesson's answers, for marking
   out: cli.File?,     // also save the puzzle and its key in this folder, as SVG and as text
 }
   where lesson is none
       or (ask is none and on is none and ants is none and length is none and seed is none),
     "--lesson can't be used with --ask, --on, --ants, --length or --seed",
+    not answers or lesson is not none, "--answers needs --lesson",
+    not (answers and key), "--answers can't be used with --key",
     (ants else usual_ants) < (length else usual_length),
     "--length has to be more than --ants, so that each ant has its own mark",
     ask != :directions or (ants else usual_ants) <= max_hidden_ants,
@@ -131,7 +134,7 @@ fn main() -> u8 {
     }
   }
 
-  var text = puzzles_text(handouts)
+  var text = if options.answers { lesson.marking_list(handouts) } else { puzzles_text(handouts) }
   if options.key { text.add("\n\n{keys_text(handouts)}") }
   io.write_stdout(text) catch e { return io.report(1, "ants: the output is incomplete: {e}") }
 

@@ -277,3 +277,30 @@ test "two lessons that are saved in one folder at once aren't mixed" with scenar
     check_concurrent("--lesson one.txt --out week", "--lesson two.txt --out week")
   })
 }
+
+test "--answers prints only a list for marking, and --out still saves the sheets" with scenarios {
+  with_tool(() => {
+    stdout = """
+      1.1 Cleo, after 12 s.
+      1.2 Bo, after 16 s.
+      1.3 The left end, after 14 s.
+      1.4 2.
+      1.5 2.
+      2.1 The left end, after 2 s.
+      2.2 1.
+      2.3 1.
+
+      """
+    file = "twig 20: 3 ants seed 5\ntwig 3: 2 ants seed 1"
+    expect run_lesson(file, "--answers --out week") == CommandResult { stdout }
+    expect read_file("week/puzzle.txt") == run_lesson(file).stdout
+  })
+}
+
+test "--answers needs --lesson, and doesn't go with --key" with scenarios {
+  with_tool(() => {
+    write_file("week.txt", two_puzzles)
+    result = run_command(each("--answers", "--answers --key --lesson week.txt"))
+    expect result.exit_code == 2 and result.stdout == "" and result.stderr.contains("--answers")
+  })
+}

@@ -17,7 +17,8 @@ pub type Block =
 // `recipe` is the command line that makes the puzzle again.
 pub data Page { title: Text, recipe: Text, blocks: List<Block> }
 
-pub data Handouts { puzzle: Page, key: Page }
+// `answers` has the bare answer to each question, for marking.
+pub data Handouts { puzzle: Page, key: Page, answers: List<Text> }
 
 const width = 78
 

@@ -8,9 +8,9 @@ pub type Length = Int where 3 <= it <= 1000  // in centimeters
 pub type Track = twig | hoop
 
 // The marks rise to the right. On a hoop, right is clockwise.
-pub table Heading | sign: Int {
-  left            | -1
-  right           | 1
+pub table Heading | sign: Int | letter: Str {
+  left            | -1        | "L"
+  right           | 1         | "R"
 }
 
 pub fn Heading.opposite(self) -> Heading {
