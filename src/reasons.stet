@@ -8,6 +8,7 @@ import ./scene { Heading, Scene }
 // Returns what the straight lines say about the whole scene, which the single reasons build on.
 pub fn overview(scene: Scene) -> Text {
   if scene.layout.track is :hoop { return hoop_overview(scene) }
+  if shared_heading(scene) is some(end) { return march_overview(scene, end) }
   "{end_overview(scene, :left)} {end_overview(scene, :right)}"
 }
 
@@ -17,6 +18,10 @@ pub fn reason(scene: Scene, question: Question) -> Text {
     :last_off(_) => extreme_line(scene, "longest", exits(scene).max_by(exit => exit.seconds))
     :fall(fall) => fall_reason(scene, fall.ant)
     :turn_count(ant, _) => turns_reason(scene, ant)
+    :meeting_count(_) if shared_heading(scene) is some(way) => """
+      Each meeting is a crossing of two lines. Every line heads
+      {direction(scene.layout.track, way)}, so no lines cross.
+      """
     :meeting_count(_) if scene.layout.track is :twig => twig_meetings_reason(scene)
     :meeting_count(_) => hoop_meetings_reason(scene)
     :mark_after_lap(ant, _) => mark_reason(scene, ant)
@@ -27,6 +32,12 @@ pub fn reason(scene: Scene, question: Question) -> Text {
 
 fn facing(scene: Scene, heading: Heading) -> List<Int> {
   List.filled_by(scene.headings.size, ant => ant).filter(ant => scene.headings[ant] == heading)
+}
+
+// Returns the way that all the ants face, or none if they differ.
+fn shared_heading(scene: Scene) -> Heading? {
+  first = scene.headings[0]
+  if scene.headings.has(first.opposite()) { none } else { first }
 }
 
 // An ant leaves a twig along the straight line that the ant `line` began.
@@ -43,10 +54,17 @@ fn exits(scene: Scene) -> List<Exit> {
   })
 }
 
+fn march_overview(scene: Scene, end: Heading) -> Text {
+  leaving = exits(scene).sorted_by(exit => exit.seconds)
+  """
+    Every line heads {end}, so no lines cross, and each ant keeps to its line. The lines reach the end
+    after {listed(leaving.map(exit => "{exit.seconds}"))} s, carrying
+    {names(leaving.map(exit => exit.ant))}, in that order.
+    """
+}
+
 fn end_overview(scene: Scene, end: Heading) -> Text {
   leaving = exits(scene).filter(exit => exit.end == end).sorted_by(exit => exit.seconds)
-  if leaving.is_empty() { return "No line heads {end}." }
-
   times = listed(leaving.map(exit => "{exit.seconds}"))
   ants = names(leaving.map(exit => exit.ant))
   if leaving.size == 1 {
@@ -80,6 +98,13 @@ fn fall_reason(scene: Scene, ant: Int) -> Text {
 fn turns_reason(scene: Scene, ant: Int) -> Text {
   end = exits(scene)[ant].end
   ridden = facing(scene, end.opposite()).filter(line => (line - ant) * end.sign >= 0)
+  if ridden.is_empty() {
+    return """
+      {name(ant)} faces {end}, and no line ahead of it heads {end.opposite()}, so it walks straight
+      off the twig without turning.
+      """
+  }
+
   marks = listed(ridden.map(line => "{scene.layout.marks[line]}"))
   sum = if ridden.has(ant) {
     ", except that it starts on one: 2 × {ridden.size} - 1 = {2 * ridden.size - 1}"
@@ -97,6 +122,13 @@ fn turns_reason(scene: Scene, ant: Int) -> Text {
 fn twig_meetings_reason(scene: Scene) -> Text {
   lefts = facing(scene, :left)
   counts = facing(scene, :right).map(ant => lefts.count(other => other > ant))
+  if counts.sum() == 0 {
+    return """
+      Each meeting is a crossing of two lines. No ant that faces right has one ahead of it that
+      faces left, so no lines cross.
+      """
+  }
+
   sum = if counts.size > 1 { "{counts.map(count => "{count}").join(" + ")} = " } else { "" }
   """
     Each meeting is a crossing of two lines. For each ant that faces right, count the ants ahead of
@@ -113,6 +145,13 @@ fn moves(places: Int) -> Text {
 }
 
 fn hoop_overview(scene: Scene) -> Text {
+  if shared_heading(scene) is some(way) {
+    return """
+      Every line heads {direction(:hoop, way)}, so no lines cross, and each ant keeps to its line.
+      After {scene.layout.length} s, every ant has made one lap, and is back on its starting mark.
+      """
+  }
+
   """
     After {scene.layout.length} s, every line has made one lap, so the starting marks are all filled
     again, but perhaps by other ants. On the way, the 0 mark was crossed by
@@ -132,6 +171,13 @@ fn hoop_meetings_reason(scene: Scene) -> Text {
 }
 
 fn mark_reason(scene: Scene, ant: Int) -> Text {
+  if shared_heading(scene) is not none {
+    return """
+      {name(ant)} never turns, so one lap brings it back to its own mark at
+      {scene.layout.marks[ant]} cm.
+      """
+  }
+
   owner = (ant + shift(scene)).floor_mod(scene.headings.size)
   """
     One lap moves {name(ant)} {moves(shift(scene))}, to {name(owner)}'s starting mark at
@@ -140,6 +186,10 @@ fn mark_reason(scene: Scene, ant: Int) -> Text {
 }
 
 fn visitor_reason(scene: Scene, host: Int, laps: Int) -> Text {
+  if shared_heading(scene) is not none {
+    return "That is {laps} laps. Nobody turns, so after each lap that mark has its own ant, {name(host)}."
+  }
+
   places = laps * shift(scene)
   guest = (host - places).floor_mod(scene.headings.size)
   """
@@ -149,6 +199,10 @@ fn visitor_reason(scene: Scene, host: Int, laps: Int) -> Text {
 }
 
 fn home_reason(scene: Scene) -> Text {
+  if shared_heading(scene) is not none {
+    return "Nobody turns, so every ant is home after 1 lap, or {scene.layout.length} s."
+  }
+
   count = scene.headings.size
   places = shift(scene).abs()
   laps = count / count.gcd(places)

@@ -1,6 +1,7 @@
 import random
 import ./fates { Fates }
 import ./samples { Sketch, scene_of }
+import ./story
 import ./walk { Walk }
 
 fn one_line(text: Str) -> Text { text.words().list().join(" ") }
@@ -19,6 +20,31 @@ test "a hoop's overview says how far a lap moves the names" {
   )
 }
 
+test "ants that all face one way stay on their own lines" {
+  expect one_line(overview(scene_of(:twig, 10, "1R 2R 9R"))) == one_line("""
+    Every line heads right, so no lines cross, and each ant keeps to its line. The lines reach the end
+    after 1, 8 and 9 s, carrying Cleo, Bo and Ada, in that order.
+    """)
+
+  hoop = scene_of(:hoop, 12, "0L 4L 8L")
+  expect one_line(reason(hoop, :meeting_count(0)))
+    == "Each meeting is a crossing of two lines. Every line heads counterclockwise, so no lines cross."
+  expect one_line(reason(hoop, :mark_after_lap(1, 4)))
+    == "Bo never turns, so one lap brings it back to its own mark at 4 cm."
+  expect reason(hoop, :laps_until_home(1))
+    == "Nobody turns, so every ant is home after 1 lap, or 12 s."
+}
+
+test "ants that walk apart never meet or turn" {
+  scene = scene_of(:twig, 10, "3L 7R")
+  expect one_line(reason(scene, :turn_count(0, 0)))
+    == "Ada faces left, and no line ahead of it heads right, so it walks straight off the twig without turning."
+  expect one_line(reason(scene, :meeting_count(0)))
+    .ends_with("No ant that faces right has one ahead of it that faces left, so no lines cross.")
+  expect story.meeting_list(Walk(scene))
+    == [:heading("Every meeting"), :paragraph("No two ants ever meet.")]
+}
+
 test "each reason ends in the answer that the walk gave" (sketch: Sketch, seed: u8) {
   scene = sketch.scene()
   var rng = random.new(seed)
@@ -30,6 +56,8 @@ test "each reason ends in the answer that the walk gave" (sketch: Sketch, seed: 
         expect one_line(reason(scene, question)).contains("reach the {fall.end} end")
         " {fall.time / 2} s."
       }
+      :turn_count(_, 0) => " without turning."
+      :meeting_count(0) => " so no lines cross."
       :turn_count(_, count) | :meeting_count(count) => " {count}."
       :mark_after_lap(_, mark) => " {mark} cm."
       :visitor(_, _, guest) => " {name(guest)}."

@@ -39,5 +39,11 @@ pub fn meeting_list(walk: Walk) -> List<Block> {
   })
 
   span = if layout.track is :twig { "" } else { " in the first lap" }
-  [:heading("Every meeting{span}"), :columns(entries)]
+  list: Block = if entries.is_empty() {
+    :paragraph("No two ants ever meet.")
+  } else {
+    :columns(entries)
+  }
+
+  [:heading("Every meeting{span}"), list]
 }
