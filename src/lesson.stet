@@ -1,10 +1,17 @@
 // Makes the puzzles that a lesson file describes. Each line is judged in full before the next is
 // looked at, so that a failure names the first bad one.
-import ./lesson_lines { BadLine, Line, lines_of }
-import ./page { Handouts, Page }
+import random
+import ./fates { Fates }
+import ./lesson_lines { Ants, BadLine, Line, lines_of }
+import ./page { Handouts }
 import ./puzzle { Puzzle }
+import ./walk { Walk }
 
 const max_puzzles = 12
+
+// This makes the choices in a puzzle that has no seed. Changing it would change lessons that have
+// been handed out.
+const own_seed = 0
 
 pub fn read(file: Str) -> List<Puzzle> {
   lines = lines_of(file)
@@ -28,9 +35,19 @@ pub fn read(file: Str) -> List<Puzzle> {
 
 // This is given nothing but the puzzle's own lines, so it can't depend on the rest of the lesson.
 fn read_puzzle(top: Line, questions: [Line]) -> Puzzle uses nothing {
-  :seeded(plan, seed) = top.ants()
+  ants = top.ants()
   if questions.first() is some(line) { fail line.bad("this isn't a puzzle") }
-  Puzzle.from_seed(:fates, plan, seed)
+  usual_puzzle(ants)
+}
+
+fn usual_puzzle(ants: Ants) -> Puzzle {
+  match ants {
+    :seeded(plan, seed) => Puzzle.from_seed(:fates, plan, seed)
+    :own(scene) => {
+      var rng = random.new(own_seed)
+      :fates(Fates(edit rng, Walk(scene)))
+    }
+  }
 }
 
 pub fn handouts(puzzles: [Puzzle], file_name: Str) -> List<Handouts> {

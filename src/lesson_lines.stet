@@ -1,6 +1,6 @@
 // Reads the single lines of a lesson file.
 import ./placing { Plan }
-import ./scene { AntCount, Length, Track, max_ants }
+import ./scene { AntCount, Heading, Length, Scene, Start, Track, first_mark, max_ants }
 
 // `number` counts from 1, and includes the lines that are ignored.
 pub data Line { number: Int, text: Str }
@@ -24,7 +24,7 @@ pub fn lines_of(file: Str) -> List<Line> {
 
 pub fn Line.starts_puzzle(self) -> Bool { Track.all.any(track => @text.starts_with(track.name)) }
 
-pub type Ants = seeded(Plan, seed: Size)
+pub type Ants = own(Scene) | seeded(Plan, seed: Size)
 
 // Reads the line that starts a puzzle.
 pub fn Line.ants(self) -> Ants {
@@ -34,10 +34,39 @@ pub fn Line.ants(self) -> Ants {
   track = Track.from_name(kind) else fail @bad(form)
   length = Length.of(@whole_number(size)) else fail @bad("the length has to be from 3 to 1000 cm")
 
-  [count, "ants", "seed", digits] = after.words().list() else fail @bad(form)
+  words = after.words().list()
+  if not words.has("ants") and not words.has("seed") {
+    return :own(@scene(@plan(track, length, words.size), words))
+  }
+
+  [count, "ants", "seed", digits] = words else fail @bad(form)
   plan = @plan(track, length, @whole_number(count))
   seed = Size.of(@whole_number(digits)) else fail @bad("the seed is too large")
   :seeded(plan, seed)
+}
+
+fn Line.scene(self, plan: Plan, words: [Str]) -> Scene {
+  first = first_mark(plan.track)
+  var starts = List<Start>()
+  for word in words {
+    start = parse_start(word) else fail @bad("`{word}` isn't a whole mark with R or L, like 20R")
+    if not first <= start.mark < plan.length {
+      fail @bad("`{word}` has to be on a mark from {first} to {plan.length - 1}")
+    }
+
+    if starts.any(other => other.mark == start.mark) {
+      fail @bad("two ants are on the mark {start.mark}")
+    }
+
+    starts.push(start)
+  }
+
+  Scene.of(plan.track, plan.length, starts)
+}
+
+fn parse_start(word: Str) -> Start? {
+  heading = try Heading.all.first_where(way => word.ends_with(way.letter))
+  Start { mark: try word.trim_suffix(heading.letter).parse_digits(10), heading }
 }
 
 fn Line.plan(self, track: Track, length: Length, count: Int) -> Plan {

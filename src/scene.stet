@@ -26,6 +26,17 @@ pub data Layout { track: Track, length: Length, marks: List<Int> }
 
 pub data Scene { layout: Layout, headings: List<Heading> } where headings.size == layout.marks.size
 
+pub data Start { mark: Int, heading: Heading }
+
+// The ants may come in any order, but each needs a mark of its own on the track.
+pub fn Scene.of(track: Track, length: Length, starts: [Start]) -> Scene {
+  in_order = starts.sorted_by(start => start.mark)
+  Scene {
+    layout: Layout { track, length, marks: in_order.map(start => start.mark) },
+    headings: in_order.map(start => start.heading),
+  }
+}
+
 // An ant can't start on the very end of a twig.
 pub fn first_mark(track: Track) -> Int {
   if track is :twig { 1 } else { 0 }

@@ -36,6 +36,11 @@ class Twig:
         return self.line_start(time, 0 if end == "left" else self.sheet.length, SIGNS[end])
 
     def overview(self):
+        if len(set(self.sheet.signs)) == 1:
+            end = self.sheet.direction(self.sheet.signs[0])
+            times, names = zip(*self.leaving(end))
+            yield from (end, *times, *names)
+            return
         for end in ("left", "right"):
             times, names = zip(*self.leaving(end))
             if len(names) == 1:
@@ -55,6 +60,8 @@ class Twig:
         if found := re.match(r"How many times does (\w+)", question):
             return self.turns_reason(found[1])
 
+        if not self.meetings:
+            return [self.sheet.direction(sign) for sign in sorted(set(self.sheet.signs), reverse=True)]
         lines = [self.line_start(time, place, 1) for time, _, _, place in self.meetings]
         counts = [lines.count(mark) for mark, sign in zip(self.sheet.marks, self.sheet.signs) if sign > 0]
         terms = " + ".join(map(str, counts)).split() + ["="] if len(counts) > 1 else []
@@ -65,6 +72,8 @@ class Twig:
         back = -SIGNS[end]
         corners = [(0, self.sheet.marks[ant])]
         corners += [(time, place) for time, *pair, place in self.meetings if name in pair]
+        if len(corners) == 1:
+            return [name, end, self.sheet.direction(back)]
         starts_back = self.sheet.signs[ant] == back
         ridden = sorted(self.line_start(*corner, back) for corner in corners[0 if starts_back else 1::2])
         total = [2, "×", len(ridden), *(["-", 1] if starts_back else []), "=", len(corners) - 1]
@@ -76,6 +85,7 @@ class Hoop:
         self.sheet, self.count = sheet, len(sheet.names)
         self.rights, self.lefts = sheet.signs.count(1), sheet.signs.count(-1)
         self.shift = self.rights - self.lefts
+        self.meetings = sheet.play(sheet.signs, sheet.length)[1]
         assert self.owners(1) == [sheet.names[(ant + self.shift) % self.count] for ant in range(self.count)]
 
     def owners(self, laps):
@@ -87,22 +97,27 @@ class Hoop:
         return [laps * abs(self.shift), self.sheet.direction(self.shift)] if self.shift else [0]
 
     def overview(self):
+        if not self.meetings:
+            return [self.sheet.direction(self.shift), self.sheet.length]
         return [self.sheet.length, 0, self.rights, "clockwise", self.lefts, "counterclockwise", *self.moves(1)]
 
     def reason(self, question):
         sheet = self.sheet
         if found := re.match(r"Where is (\w+)", question):
             owner = self.owners(1)[sheet.names.index(found[1])]
-            return ["One", found[1], *self.moves(1), owner, sheet.marks[sheet.names.index(owner)]]
+            mark = sheet.marks[sheet.names.index(owner)]
+            return ["One", found[1], *self.moves(1), owner, mark] if self.meetings else [owner, mark]
         if found := re.match(r"Who is on (\w+)'s starting mark after (\d+) s", question):
             laps = int(found[2]) // sheet.length
-            return [laps, *self.moves(laps), found[1], self.count, sheet.names[self.owners(laps).index(found[1])]]
+            guest = sheet.names[self.owners(laps).index(found[1])]
+            return [laps, *self.moves(laps), found[1], self.count, guest] if self.meetings else [laps, guest]
         if question.startswith("A beetle"):
             laps = next(laps for laps in itertools.count(1) if self.owners(laps) == sheet.names)
-            return [self.count, abs(self.shift), laps, laps * sheet.length]
+            return [*([self.count, abs(self.shift)] if self.meetings else []), laps, laps * sheet.length]
 
-        meetings = sheet.play(sheet.signs, sheet.length)[1]
-        return ["clockwise", "counterclockwise", 2, "×", self.rights, "×", self.lefts, "=", len(meetings)]
+        if not self.meetings:
+            return [sheet.direction(self.shift)]
+        return ["clockwise", "counterclockwise", 2, "×", self.rights, "×", self.lefts, "=", len(self.meetings)]
 
 
 def check(handouts):

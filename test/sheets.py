@@ -5,6 +5,7 @@ it relies neither on the trick nor on the program's half-second ticks.
 """
 import itertools
 import os
+import random
 import re
 import subprocess
 from fractions import Fraction
@@ -78,7 +79,10 @@ class Handouts:
         subprocess.run([os.environ["PROGRAM"], *self.options.split(), "--out", "made"], check=True,
                        stdout=subprocess.DEVNULL)
         self.files = {path.name: path.read_text() for path in Path("made").iterdir()}
+        self.number = ""
+        self.read(ask, track, ants, length)
 
+    def read(self, ask, track, ants, length):
         puzzle = self.files["puzzle.txt"]
         self.is_hidden = ask == "directions"
         self.sheet, self.key = Sheet(puzzle), one_line(self.files["key.txt"])
@@ -103,6 +107,35 @@ class Handouts:
         return sections
 
 
+class Lesson(Handouts):
+    """The files of a lesson that has one puzzle, with ants that are written like "7L 2R"."""
+
+    def __init__(self, track, length, ants, questions=()):
+        lines = [f"{track} {length}: {ants}", *questions]
+        print(lines, flush=True)
+        Path("week.txt").write_text("\n".join(lines))
+        self.options, self.number = "--lesson week.txt", "Puzzle 1 of 1: "
+        subprocess.run([os.environ["PROGRAM"], *self.options.split(), "--out", "lesson"], check=True,
+                       stdout=subprocess.DEVNULL)
+        self.files = {path.name.replace("-1", ""): path.read_text() for path in Path("lesson").iterdir()}
+        written = sorted((int(ant[:-1]), {"L": -1, "R": 1}[ant[-1]]) for ant in ants.split())
+        self.read("fates", track, len(written), length)
+        assert list(zip(self.sheet.marks, self.signs)) == written
+
+
+def own_ants():
+    """Yields ants that no seed gives, with ties, no meetings or one direction, and then others at random."""
+    for track in ("twig", "hoop"):
+        for ants in ("3R 7L", "3L 7R", "1R 2R 9R", "9L 1L", "1L 2L 8R 9R", "3R 5R 7L"):
+            yield track, 10, ants
+    yield "hoop", 12, "0L 4L 8L"
+    chance = random.Random(1)
+    for track in ("twig", "hoop") * 10:
+        length = chance.randint(7, 30)
+        marks = chance.sample(range(track == "twig", length), chance.randint(2, 6))
+        yield track, length, " ".join(f"{mark}{chance.choice('LR')}" for mark in marks)
+
+
 def samples(asks=("fates", "directions"), seeds=6):
     """Yields puzzles of each kind, from the smallest to the most crowded and the longest."""
     for ask, track in itertools.product(asks, ("twig", "hoop")):
@@ -112,3 +145,6 @@ def samples(asks=("fates", "directions"), seeds=6):
         most_ants = 26 if ask == "fates" else 16
         yield Handouts(ask, track, most_ants, most_ants + 1, 1)
         yield Handouts(ask, track, most_ants, 1000, 1)
+    for track, length, ants in own_ants():
+        if "fates" in asks:
+            yield Lesson(track, length, ants)

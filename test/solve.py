@@ -59,6 +59,7 @@ def check(handouts):
 
     listed = re.findall(rf"{NUMBER} s: (\w+) and (\w+) at {NUMBER} cm", key)
     assert [(Fraction(t), a, b, Fraction(x)) for t, a, b, x in listed] == sheet.play(signs, sheet.length)[1]
+    assert key.endswith(" No two ants ever meet.") == (not listed)
 
 
 for handouts in samples():

@@ -29,9 +29,10 @@ def check_puzzle(handouts):
     else:
         task = ["QUESTIONS", *items]
 
-    assert sheet.text == " ".join([f"Ants on a {title} (ants {handouts.options})",
+    assert sheet.text == " ".join([f"{handouts.number}Ants on a {title} (ants {handouts.options})",
                                    f"{len(rows)} ants stand on a {rules}", *rows, *task]), sheet.text
-    assert one_line(handouts.files["key.txt"]).startswith(f"Ants on a {title}: the key (ants {handouts.options}) ")
+    assert one_line(handouts.files["key.txt"]).startswith(
+        f"{handouts.number}Ants on a {title}: the key (ants {handouts.options}) ")
     assert not shapes.read(handouts.files["puzzle.svg"]).all("polyline")
 
 
