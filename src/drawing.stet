@@ -1,6 +1,6 @@
 // Pieces of SVG that the pictures share. Lengths are in pixels.
 import markup
-import ./scene { Layout }
+import ./scene { Layout, max_ants }
 
 pub const content_width = 700.0
 pub const ink = "#26221c"
@@ -62,6 +62,40 @@ pub fn closest_gap(layout: Layout) -> Int {
   if layout.track is :hoop { closest += marks[0] - marks[marks.size - 1] }
   for ant in 1..marks.size { closest = min(closest, marks[ant] - marks[ant - 1]) }
   closest
+}
+
+// Whether two ants start closer than a seed ever puts them, so that they can't be drawn in place.
+pub fn is_crowded(layout: Layout) -> Bool {
+  closest_gap(layout) * 2 * (max_ants + 1) < layout.length
+}
+
+// Moves rising places apart until neighbors are at least `gap` apart, but no further than needed.
+fn spread(places: [F64], gap: F64) -> List<F64> {
+  // With the gaps taken out, the places only have to rise.
+  packed = List.filled_by(places.size, i => places[i] - F64(i) * gap)
+  List.filled_by(places.size, i => {
+    var highest = packed[i], lowest = packed[i]
+    for earlier in packed[..i] { highest = max(highest, earlier) }
+    for later in packed[i..] { lowest = min(lowest, later) }
+    (highest + lowest) / 2.0 + F64(i) * gap
+  })
+}
+
+// Returns a place for each ant that's near its mark, between the track's ends, and at least `gap`
+// from the others. All are in centimeters.
+pub fn spread_along(layout: Layout, gap: F64) -> List<F64> {
+  places = spread(layout.marks.map(mark => F64(mark)), gap)
+  List.filled_by(places.size, i => {
+    places[i].clamp(F64(i) * gap, F64(layout.length) - F64(places.size - 1 - i) * gap)
+  })
+}
+
+// This is the same for a hoop, where a crowd can spill over the 0 mark.
+pub fn spread_around(layout: Layout, gap: F64) -> List<F64> {
+  lap = F64(layout.length)
+  count = layout.ant_count()
+  three_laps = List.filled_by(3 * count, i => F64(layout.marks[i % count]) + F64(i / count) * lap)
+  spread(three_laps, gap)[count..2 * count].map(place => place - (place / lap).floor() * lap)
 }
 
 expect px(2.0) == "2" and px(100.0) == "100" and px(1.0 / 3.0) == "0.33"

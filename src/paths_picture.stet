@@ -10,6 +10,7 @@ import ./walk { Walk }
 const chart_width = 310.0
 const chart_height = 400.0
 const badge_size = 19.0
+const crowd_lift = 24.0  // room for the stems of crowded ants to fan out
 const grid_color = "#e9e3d5"
 
 // A point of a path: a tick, and a place in steps that doesn't wrap.
@@ -136,23 +137,46 @@ fn grid(chart: Chart) -> Html {
   Html.join(parts)
 }
 
-// Crowded ants take turns among several rows of badges.
+fn Chart.is_crowded(self) -> Bool { drawing.is_crowded(@walk.scene.layout) }
+
+// Ants that start close together take turns among several rows of badges. A crowd would need too
+// many, so its badges are spread sideways too.
 fn badge_rows(chart: Chart) -> Int {
-  room = chart.point(0, drawing.closest_gap(chart.walk.scene.layout) * steps_per_cm).x
+  room = if chart.is_crowded() {
+    chart_width / F64(chart.walk.ant_count())
+  } else {
+    chart.point(0, drawing.closest_gap(chart.walk.scene.layout) * steps_per_cm).x
+  }
+
   (badge_size / room).ceil().to_int() else panic("ants start apart")
 }
 
-fn header_height(chart: Chart) -> F64 { F64(badge_rows(chart)) * badge_size + 14.0 }
+fn header_height(chart: Chart) -> F64 {
+  F64(badge_rows(chart)) * badge_size + 14.0 + if chart.is_crowded() { crowd_lift } else { 0.0 }
+}
+
+// Returns the point that each ant's badge stands above.
+fn badge_feet(chart: Chart) -> List<Point> {
+  if not chart.is_crowded() {
+    return chart.walk.frames[0].ants.map(walker => chart.point(0, walker.at))
+  }
+
+  pixels_per_cm = chart.point(0, steps_per_cm).x
+  gap = badge_size / F64(badge_rows(chart)) / pixels_per_cm
+  spots = drawing.spread_along(chart.walk.scene.layout, gap)
+  spots.map(spot => Point { x: spot * pixels_per_cm, y: -crowd_lift })
+}
 
 // Marks each start with the ant's initial.
 fn badges(chart: Chart) -> Html {
   rows = badge_rows(chart)
   font = Font { size: 11.0, color: paper, anchor: "middle", is_bold: true }
   var stems = List<Html>(), heads = List<Html>()
-  for ant, walker in chart.walk.frames[0].ants {
-    start = chart.point(0, walker.at)
-    center = Point { ..start, y: -12.0 - F64(ant % rows) * badge_size }
-    stems.push(line(start, center, cast.color(ant), 1.0))
+  for ant, foot in badge_feet(chart) {
+    start = chart.point(0, chart.walk.frames[0].ants[ant].at)
+    center = Point { ..foot, y: foot.y - 12.0 - F64(ant % rows) * badge_size }
+    if chart.is_crowded() { stems.push(line(start, foot, cast.color(ant), 1.0)) }
+    stems.push(line(foot, center, cast.color(ant), 1.0))
     heads.push(disc(center, 8.5, cast.color(ant)))
     heads.push(label(Point { ..center, y: center.y + 4.0 }, cast.name(ant)[..1], font))
   }

@@ -34,8 +34,25 @@ class Track:
         offset = (point - self.origin) / self.outward(mark)
         return abs(offset.imag) if offset.real > 0 else math.inf
 
-    def nearest_mark(self, point):
-        return min(self.sheet.marks, key=lambda mark: self.distance(point, mark))
+    def place(self, point):
+        offset = point - self.origin
+        return self.sheet.length * (cmath.phase(offset * 1j) / math.tau if self.sheet.is_hoop else offset.real / self.width)
+
+
+def spot_of(lineup, track, mark, color):
+    """Returns the place that an ant is drawn at. A crowded one is at the end of a thread from its mark."""
+    threads = [path for path in lineup.children if path.tag == "path" and path.stroke == color]
+    assert len(threads) == (smallest_gap(track.sheet) * 54 < track.sheet.length)
+    if not threads:
+        return mark
+    values = shapes.numbers(threads[0].attributes["d"])
+    assert track.distance(threads[0].point(*values[:2]), mark) < 0.05
+    return track.place(threads[0].point(*values[-2:]))
+
+
+def smallest_gap(sheet):
+    marks = sheet.marks + [sheet.marks[0] + sheet.length] * sheet.is_hoop
+    return min(right - left for left, right in zip(marks, marks[1:]))
 
 
 def points_along(tail, head, way):
@@ -51,29 +68,34 @@ def arrow_ends(path):
     return path.point(start, 0), path.point(tip, 0)
 
 
-def check_ant(lineup, track, name, mark, sign, color):
+def check_ant(lineup, track, spots, name, mark, sign, color):
+    spot = spots[mark]
+
+    def nearest_mark(point):
+        return min(spots, key=lambda other: track.distance(point, spots[other]))
+
     def own(tag):
         return [shape for shape in lineup.all(tag) if shape.fill == color]
 
     dot, head = own("circle")
     abdomen = max(own("ellipse"), key=lambda ellipse: ellipse["rx"])
     assert track.distance(dot.center(), mark) < 0.05, name
-    assert track.distance(head.origin, mark) < 0.05, name
+    assert track.distance(head.origin, spot) < 0.05, name
 
-    _legs, *arrows = [path for path in lineup.all("path") if path.stroke == color]
+    _legs, *arrows = [path for path in lineup.all("path") if path.stroke == color and path not in lineup.children]
     queries = [text for text in own("text") if text.text == "?"]
     if sign is None:
-        assert points_along(abdomen.center(), head.center(), track.outward(mark)), name
-        assert not arrows and [track.nearest_mark(query.center()) for query in queries] == [mark], name
+        assert points_along(abdomen.center(), head.center(), track.outward(spot)), name
+        assert not arrows and [nearest_mark(query.center()) for query in queries] == [mark], name
     else:
-        way = sign * track.forward(mark)
+        way = sign * track.forward(spot)
         assert len(arrows) == 1 and not queries, f"{name} has no arrow"
         assert points_along(abdomen.center(), head.center(), way), name
         assert points_along(*arrow_ends(arrows[0]), way), name
-        assert track.distance(arrows[0].origin, mark) < 0.05, name
+        assert track.distance(arrows[0].origin, spot) < 0.05, name
 
     tag = [text.text for text in lineup.all("text")
-           if re.search("[a-z]", text.text) and track.nearest_mark(text.center()) == mark]
+           if re.search("[a-z]", text.text) and nearest_mark(text.center()) == mark]
     assert " ".join(tag) == f"{name} {mark} cm", tag
 
 
@@ -87,8 +109,9 @@ def check_lineup(page, sheet, signs):
 
     colors = shapes.colors(lineup, sheet.names)
     assert len(set(colors)) == len(colors)
+    spots = {mark: spot_of(lineup, track, mark, color) for mark, color in zip(sheet.marks, colors)}
     for ant in zip(sheet.names, sheet.marks, signs, colors, strict=True):
-        check_ant(lineup, track, *ant)
+        check_ant(lineup, track, spots, *ant)
 
 
 for handouts in samples():

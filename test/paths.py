@@ -59,10 +59,17 @@ class Chart:
                 if time < self.duration and 0 < place + sign / 2 < self.span}
 
     def badge(self, name):
-        """Returns the place and color of the disc that has an ant's initial."""
+        """Returns the color of the disc that has an ant's initial, and the place that its stem leads to."""
         [initial] = self.texts(name[0])
         [disc] = [disc for disc in self.panel.all("circle") if abs(disc.center() - initial.center()) < 1]
-        return round(self.offset(disc.center()).real / self.step), disc.fill
+        stem = {line.point(line["x2"], line["y2"]): line.point(line["x1"], line["y1"])
+                for line in self.panel.all("line") if line.stroke == disc.fill}
+        point = disc.center()
+        while point in stem:
+            point = stem.pop(point)
+        time, place = self.read(point)
+        assert time == 0 and not stem
+        return place, disc.fill
 
     def dots(self):
         return sorted(self.read(disc.center()) for disc in self.panel.all("circle") if disc["r"] < 3)

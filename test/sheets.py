@@ -123,12 +123,20 @@ class Lesson(Handouts):
         assert list(zip(self.sheet.marks, self.signs)) == written
 
 
+def by_turns(marks):
+    return " ".join(f"{mark}{'RL'[index % 2]}" for index, mark in enumerate(marks))
+
+
 def own_ants():
-    """Yields ants that no seed gives, with ties, no meetings or one direction, and then others at random."""
+    """Yields ants that tie, never meet, face one way or are crowded, and then others at random."""
     for track in ("twig", "hoop"):
         for ants in ("3R 7L", "3L 7R", "1R 2R 9R", "9L 1L", "1L 2L 8R 9R", "3R 5R 7L"):
             yield track, 10, ants
     yield "hoop", 12, "0L 4L 8L"
+    yield "twig", 100, "20R 21L 22R 60L 99R"
+    yield "hoop", 200, "0L 1R 199R 90L"
+    yield "twig", 1000, by_turns(range(974, 1000))
+    yield "hoop", 1000, by_turns([*range(20), *range(994, 1000)])
     chance = random.Random(1)
     for track in ("twig", "hoop") * 10:
         length = chance.randint(7, 30)
