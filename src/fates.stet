@@ -19,13 +19,22 @@ pub type Question =
   | visitor(host: Int, laps: Int, guest: Int)  // who is on the host's starting mark
   | laps_until_home(laps: Int)
 
+// A question that a lesson chooses, before it has an answer.
+pub type Request =
+  | first_off
+  | last_off
+  | fall(ant: Int)
+  | turn_count(ant: Int)
+  | meeting_count
+  | laps_until_home
+
+pub type Refusal = wrong_track | tie
+
 pub type Fates { pub readonly walk: Walk, pub readonly questions: List<Question> }
   // Nobody is asked who leaves first or last when there is a tie.
   claim every question in @questions { has_no_tie(@walk, question) }
   // Each answer is what the ants really do.
   claim every question in @questions { is_right(@walk, question) }
-  // The rules above aren't kept by asking nothing.
-  claim asks_enough(@walk, @questions)
 
 spec fn has_no_tie(walk: Walk, question: Question) -> Bool {
   match question {
@@ -35,6 +44,7 @@ spec fn has_no_tie(walk: Walk, question: Question) -> Bool {
   }
 }
 
+// The rules of Fates aren't kept by asking nothing.
 spec fn asks_enough(walk: Walk, questions: [Question]) -> Bool {
   questions.size >= 2 and every ant in 0..walk.ant_count() {
     (not walk.is_first_off(ant) or any question in questions { question is :first_off(_) })
@@ -75,6 +85,8 @@ spec fn is_first_return(scene: Scene, laps: Int) -> Bool {
 const attempts = 50
 
 pub fn random_fates(edit rng: Rng, plan: Plan) -> Fates {
+  claim asks_enough(result.walk, result.questions)
+
   var walk = Walk(random_scene(edit rng, plan))
   for _ in 1..attempts {
     if not is_flawed(walk) { break }
@@ -92,13 +104,33 @@ fn is_flawed(walk: Walk) -> Bool {
   }
 }
 
+// Asks the usual questions.
 pub fn Fates.new(edit rng: Rng, take walk: Walk) -> Fates {
+  claim result.walk == old walk and asks_enough(result.walk, result.questions)
+
   questions = match walk.scene.layout.track {
     :twig => twig_questions(edit rng, walk)
     :hoop => hoop_questions(edit rng, walk)
   }
 
   Fates { walk, questions }
+}
+
+pub fn Fates.without_questions(take walk: Walk) -> Fates { Fates { walk, questions: [] } }
+
+pub fn Fates.ask(edit self, request: Request) { @questions.push(answered(@walk, request)) }
+
+fn answered(walk: Walk, request: Request) -> Question {
+  is_twig = walk.scene.layout.track is :twig
+  match request {
+    :first_off if is_twig => :first_off(fall_of(walk, walk.first_off() else fail Refusal.tie))
+    :last_off if is_twig => :last_off(fall_of(walk, walk.last_off() else fail Refusal.tie))
+    :fall(ant) if is_twig => :fall(fall_of(walk, ant))
+    :turn_count(ant) if is_twig => :turn_count(ant, walk.turns(ant).size)
+    :laps_until_home if not is_twig => :laps_until_home(laps_until_home(walk.scene))
+    :meeting_count => :meeting_count(walk.meetings().size)
+    else => fail Refusal.wrong_track
+  }
 }
 
 fn twig_questions(edit rng: Rng, walk: Walk) -> List<Question> {

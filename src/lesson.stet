@@ -1,13 +1,14 @@
 // Makes the puzzles that a lesson file describes. Each line is judged in full before the next is
 // looked at, so that a failure names the first bad one.
-import random
-import ./fates { Fates }
+import random { Rng }
+import ./fates { Fates, random_fates }
 import ./lesson_lines { Ants, BadLine, Line, lines_of }
 import ./page { Handouts }
 import ./puzzle { Puzzle }
 import ./walk { Walk }
 
 const max_puzzles = 12
+const max_questions = 10
 
 // This makes the choices in a puzzle that has no seed. Changing it would change lessons that have
 // been handed out.
@@ -36,18 +37,40 @@ pub fn read(file: Str) -> List<Puzzle> {
 // This is given nothing but the puzzle's own lines, so it can't depend on the rest of the lesson.
 fn read_puzzle(top: Line, questions: [Line]) -> Puzzle uses nothing {
   ants = top.ants()
-  if questions.first() is some(line) { fail line.bad("this isn't a puzzle") }
-  usual_puzzle(ants)
+  usual = usual_fates(ants)
+  :fates(if questions.is_empty() { usual } else { chosen_fates(usual.walk, questions) })
 }
 
-fn usual_puzzle(ants: Ants) -> Puzzle {
+fn usual_fates(ants: Ants) -> Fates {
+  var rng = rng_for(ants)
   match ants {
-    :seeded(plan, seed) => Puzzle.from_seed(:fates, plan, seed)
-    :own(scene) => {
-      var rng = random.new(own_seed)
-      :fates(Fates(edit rng, Walk(scene)))
+    :seeded(plan, _) => random_fates(edit rng, plan)
+    :own(scene) => Fates(edit rng, Walk(scene))
+  }
+}
+
+fn rng_for(ants: Ants) -> Rng {
+  random.new(if ants is :seeded(_, seed) { seed } else { own_seed })
+}
+
+fn chosen_fates(walk: Walk, questions: [Line]) -> Fates {
+  layout = walk.scene.layout
+  var fates = Fates.without_questions(walk)
+  for index, line in questions {
+    request = line.request(layout.ant_count())
+    if index == max_questions {
+      fail line.bad("a puzzle has at most {max_questions} questions")
+    }
+
+    fates.ask(request) catch refusal {
+      fail line.bad(match refusal {
+        :wrong_track => "`{line.text}` can't be asked on a {layout.track}"
+        :tie => "`{line.text}` can't be asked, because it's a tie"
+      })
     }
   }
+
+  fates
 }
 
 pub fn handouts(puzzles: [Puzzle], file_name: Str) -> List<Handouts> {

@@ -85,3 +85,61 @@ test "the usual questions leave out a tie among my own ants" {
   [:fates(fates)] = read("twig 10: 3R 7L") else panic("not one puzzle")
   expect fates.questions is [:fall(_), :meeting_count(1), :turn_count(_, 1)]
 }
+
+fn answers(file: Str) -> Text {
+  marking_list(handouts(read(file.replace("/", "\n")), "week.txt")).lines().join("/")
+}
+
+test "a twig's questions are answered in the order that they're asked" {
+  expect answers("twig 100: 20R 50L 70L/last/first/fall Bo/turns  Bo/meetings")
+    == "1.1 Cleo, after 80 s./1.2 Ada, after 50 s./1.3 The left end, after 70 s./1.4 2./1.5 2."
+  expect answers("twig 10: 1R 2R 9R/meetings/turns Bo/first/last")
+    == "1.1 0./1.2 0./1.3 Cleo, after 1 s./1.4 Ada, after 9 s."
+  expect answers("twig 10: 3R 7L/fall Ada/fall Bo")
+    == "1.1 The left end, after 7 s./1.2 The right end, after 7 s."
+}
+
+test "a hoop can be asked about meetings and home" {
+  expect answers("hoop 20: 12R 0R 5L/meetings/home/hoop 12: 0L 4L 8L/meetings/home")
+    == "1.1 4./1.2 After 60 s./2.1 0./2.2 After 12 s."
+}
+
+// Small tracks are often drawn again for a tie.
+test "a seed gives the same ants with my questions as with the usual ones" {
+  top = "{each("twig", "hoop")} 9: 4 ants seed {each(0..20)}"
+  expect scene_in("{top}\nmeetings") == scene_in(top)
+}
+
+test "only the tied one of first and last is refused" {
+  expect problem_in("twig 10: 3R 5R 7L/first/last")
+    == "3: `last` can't be asked, because it's a tie"
+  expect problem_in("twig 10: 1L 5R 9R/last/first")
+    == "3: `first` can't be asked, because it's a tie"
+  expect problem_in("twig 3: 2 ants seed 1/last") == "2: `last` can't be asked, because it's a tie"
+}
+
+test "a question has to suit its track and its ants" {
+  question = each("first", "last", "fall Bo", "turns Bo")
+  expect problem_in("hoop 9: 1R 4L/{question}") == "2: `{question}` can't be asked on a hoop"
+  expect problem_in("twig 9: 1R 4L/home") == "2: `home` can't be asked on a twig"
+
+  name = each("Cleo", "bo", "B")
+  expect problem_in("twig 9: 1R 4L/fall {name}")
+    == "2: there's no `{name}` here: the ants run from Ada to Bo"
+}
+
+test "any other line is refused" {
+  line = each("Last", "last Bo", "last # hard", "fall", "turns Ada Bo", "leaf 9: 1R 4L")
+  expect problem_in("twig 9: 1R 4L/{line}")
+    .starts_with("2: this isn't a twig, a hoop or a question")
+}
+
+test "a puzzle has at most 10 questions" {
+  ten = "twig 9: 1R 4L{"/meetings".repeat(10)}"
+  expect problem_in("{ten}/{ten}") == "nothing"
+  expect problem_in("{ten}/meetings") == "12: a puzzle has at most 10 questions"
+}
+
+test "a tie is reported before a later line that can't be read" {
+  expect problem_in("twig 10: 3R 7L//first/oops/twig 1").starts_with("3: ")
+}

@@ -1,4 +1,6 @@
 // Reads the single lines of a lesson file.
+import ./cast
+import ./fates { Request }
 import ./placing { Plan }
 import ./scene { AntCount, Heading, Length, Scene, Start, Track, first_mark, max_ants }
 
@@ -76,6 +78,29 @@ fn Line.plan(self, track: Track, length: Length, count: Int) -> Plan {
   }
 
   Plan { track, ants, length }
+}
+
+// Reads a question about a puzzle that has this many ants.
+pub fn Line.request(self, ants: AntCount) -> Request {
+  match @text.words().list() {
+    ["first"] => :first_off
+    ["last"] => :last_off
+    ["fall", name] => :fall(@ant_named(name, ants))
+    ["turns", name] => :turn_count(@ant_named(name, ants))
+    ["meetings"] => :meeting_count
+    ["home"] => :laps_until_home
+    else => fail @bad(
+      "this isn't a twig, a hoop or a question: first, last, fall NAME, turns NAME, meetings or home"
+    )
+  }
+}
+
+fn Line.ant_named(self, name: Str, ants: AntCount) -> Int {
+  for ant in 0..ants {
+    if cast.name(ant) == name { return ant }
+  }
+
+  fail @bad("there's no `{name}` here: the ants run from {cast.name(0)} to {cast.name(ants - 1)}")
 }
 
 fn Line.whole_number(self, word: Str) -> Int {

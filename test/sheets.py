@@ -156,3 +156,6 @@ def samples(asks=("fates", "directions"), seeds=6):
     for track, length, ants in own_ants():
         if "fates" in asks:
             yield Lesson(track, length, ants)
+            for name in ("Ada", "Bo"):
+                yield Lesson(track, length, ants, ["meetings", f"turns {name}", f"fall {name}"]
+                             if track == "twig" else ["home", "meetings"])
