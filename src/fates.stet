@@ -1,7 +1,7 @@
 // Puzzles that show which way the ants face, and ask what becomes of them. Every answer here is
 // read from the walk itself, and not worked out by the trick.
 import random { Rng }
-import ./frame { Frame, after_ticks, frame_at, steps_per_cm }
+import ./frame { Frame, after_ticks, frame_at, place_on_hoop, steps_per_cm }
 import ./placing { Plan, random_scene }
 import ./scene { Heading, Scene }
 import ./walk { Walk }
@@ -18,6 +18,8 @@ pub type Question =
   | mark_after_lap(ant: Int, mark: Int)
   | visitor(host: Int, laps: Int, guest: Int)  // who is on the host's starting mark
   | laps_until_home(laps: Int)
+  | place(ant: Int, time: Size, place: Int)  // where an ant is, in ticks and steps
+  | fallen(time: Size, fall: Fall)           // the same question, for an ant that's off the twig
 
 // A question that a lesson chooses, before it has an answer.
 pub type Request =
@@ -27,6 +29,7 @@ pub type Request =
   | turn_count(ant: Int)
   | meeting_count
   | laps_until_home
+  | place(ant: Int, time: Size)
 
 pub type Refusal = wrong_track | tie
 
@@ -64,7 +67,17 @@ spec fn is_right(walk: Walk, question: Question) -> Bool {
     :visitor(host, laps, guest) =>
       0 <= host < walk.ant_count() and is_on_mark(scene, laps, guest, scene.layout.marks[host])
     :laps_until_home(laps) => is_first_return(scene, laps)
+    :place(ant, time, place) => is_at(scene, time, ant, place)
+    :fallen(time, fall) => walk.falls_off(fall.ant, fall.end, fall.time) and fall.time <= time
   }
+}
+
+// Whether an ant is still on the track after so many ticks, and in this place.
+spec fn is_at(scene: Scene, time: Int, ant: Int, place: Int) -> Bool {
+  frame = after_ticks(Frame.start(scene), time)
+  0 <= ant < frame.ants.size
+    and frame.place(ant) == place
+    and (frame.track is :hoop or 0 < place < frame.span)
 }
 
 // Whether an ant is on this mark of a hoop after so many whole laps.
@@ -129,7 +142,21 @@ fn answered(walk: Walk, request: Request) -> Question {
     :turn_count(ant) if is_twig => :turn_count(ant, walk.turns(ant).size)
     :laps_until_home if not is_twig => :laps_until_home(laps_until_home(walk.scene))
     :meeting_count => :meeting_count(walk.meetings().size)
+    :place(ant, time) => whereabouts(walk, ant, time)
     else => fail Refusal.wrong_track
+  }
+}
+
+fn whereabouts(walk: Walk, ant: Int, time: Size) -> Question {
+  if walk.scene.layout.track is :hoop {
+    return :place(ant, time, place_on_hoop(walk.scene, ant, time))
+  }
+
+  fall = fall_of(walk, ant)
+  if fall.time <= time {
+    :fallen(time, fall)
+  } else {
+    :place(ant, time, walk.frames[time].place(ant))
   }
 }
 

@@ -68,3 +68,23 @@ test "a hoop's answers match the model" (sketch: Sketch, seed: u8) {
     expect (model_places(scene, k * lap) == home) == (k == laps_home)
   }
 }
+
+type Tick = Int where 1 <= it <= 2_000_000
+
+test "an ant is where the model has it, however late" (sketch: Sketch, late: Tick) {
+  scene = sketch.scene()
+  walk = Walk(scene)
+  span = 2 * scene.layout.length
+  for time in [late % span, late % (9 * span), late] {
+    for ant, place in model_places(scene, time) {
+      question = answered(walk, :place(ant, time))
+      if scene.layout.track is :hoop or 0 < place < span {
+        expect question == :place(ant, time, place)
+      } else {
+        expect question is :fallen(_, fall)
+          and fall.ant == ant
+          and (fall.end is :left) == (place <= 0)
+      }
+    }
+  }
+}

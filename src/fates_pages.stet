@@ -1,8 +1,8 @@
 // Words a puzzle about the ants' fates, and its key.
 import ./cast { name }
-import ./fates { Fates, Question }
+import ./fates { Fall, Fates, Question }
 import ./page { Block, Handouts, Page }
-import ./phrases { seconds }
+import ./phrases { centimeters, seconds }
 import ./reasons
 import ./scene { Layout }
 import ./story
@@ -51,6 +51,8 @@ fn ask(layout: Layout, question: Question) -> Text {
     :visitor(host, laps, _) => "Who is on {name(host)}'s starting mark after {laps * lap} s?"
     :laps_until_home(_) =>
       "A beetle looks in every {lap} s. When does it first find every ant back on its own mark?"
+    :place(ant, time, _) | :fallen(time, Fall { ant, .. }) =>
+      "Where is {name(ant)} after {seconds(time)}?"
   }
 }
 
@@ -62,5 +64,7 @@ fn answer(layout: Layout, question: Question) -> Text {
     :mark_after_lap(_, mark) => "At {mark} cm."
     :visitor(_, _, guest) => "{name(guest)}."
     :laps_until_home(laps) => "After {laps * layout.length} s."
+    :place(_, _, place) => "At {centimeters(place)}."
+    :fallen(_, fall) => "Off the {fall.end} end."
   }
 }

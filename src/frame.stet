@@ -172,6 +172,29 @@ pub fn frame_at(scene: Scene, time: Size) -> Frame {
   frame
 }
 
+// Returns where an ant on a hoop is at any time. The motion repeats within one lap for each ant, so
+// this is quick however late the time is.
+pub fn place_on_hoop(scene: Scene, ant: Int, time: Size) -> Int {
+  require scene.layout.track is :hoop, 0 <= ant < scene.headings.size
+
+  start = Frame.start(scene)
+  var frame = copy start
+  for done in 0..time {
+    frame = frame.next()
+    if frame.repeats(start) { return frame_at(scene, time % (done + 1)).place(ant) }
+  }
+
+  frame.place(ant)
+}
+
+// Whether the ants stand as they did in `start`, having all gone round by the same whole laps.
+fn Frame.repeats(self, start: Frame) -> Bool {
+  moved = @ants[0].at - start.ants[0].at
+  moved % @span == 0 and every i, ant in @ants {
+    ant.at == start.ants[i].at + moved and ant.heading == start.ants[i].heading
+  }
+}
+
 pub spec fn after_ticks(start: Frame, ticks: Int) -> Frame {
   if ticks <= 0 { start } else { after_ticks(start, ticks - 1).next() }
 }

@@ -143,3 +143,50 @@ test "a puzzle has at most 10 questions" {
 test "a tie is reported before a later line that can't be read" {
   expect problem_in("twig 10: 3R 7L//first/oops/twig 1").starts_with("3: ")
 }
+
+// Returns the answers to `where` for each of these ants and times.
+fn places(top: Str, asked: Str) -> Text {
+  file = "{top}\nwhere {asked.replace(", ", "\nwhere ")}"
+  read(file)[0].handouts("").answers.join(" ")
+}
+
+test "an ant on a twig has a place until the moment that it falls" {
+  expect places("twig 100: 20R 50L 70L", "Bo 17.5, Bo 15, Ada 49.5, Ada 50, Cleo 1000000")
+    == "At 37.5 cm. At 35 cm. At 0.5 cm. Off the left end. Off the right end."
+  expect answers("twig 60: 7 ants seed 1/turns Dot/where Eli 30/last")
+    == "1.1 4./1.2 At 46 cm./1.3 Dot, after 48 s."
+}
+
+test "a place on a hoop is at least 0, and less than its length" {
+  expect places("hoop 20: 12R 0R 5L", "Ada 2.5, Ada 5, Cleo 20, Bo 2027, Bo 999999.5, Ada 1000000")
+    == "At 2.5 cm. At 0 cm. At 0 cm. At 19 cm. At 19.5 cm. At 12 cm."
+  expect places("hoop 12: 0L 4L 8L", "Ada 0.5, Bo 4") == "At 11.5 cm. At 0 cm."
+}
+
+test "a time is a whole or half second, from 0.5 to 1000000" {
+  expect places("twig 9: 1R 2R", "Ada 3.0, Ada 03.50") == "At 4 cm. At 4.5 cm."
+  time = each(
+    "0",
+    "0.0",
+    "1000000.5",
+    "1000001",
+    "2.25",
+    "2.05",
+    "2.55",
+    "2.",
+    ".5",
+    "-1",
+    "1e3",
+    "2,5",
+    "2.5.0",
+    "2.é",
+    "9223372036854775807",
+  )
+  expect problem_in("twig 9: 1R 2R/where Ada {time}")
+    == "2: `{time}` isn't a whole or half second from 0.5 to 1000000"
+}
+
+test "the first bad line counts blank lines and comments" {
+  expect problem_in("# three ants/hoop 20: 0R 5L 12R//home/where Dot 3/twig 10: 0R 4L")
+    == "5: there's no `Dot` here: the ants run from Ada to Cleo"
+}

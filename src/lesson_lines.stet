@@ -1,6 +1,7 @@
 // Reads the single lines of a lesson file.
 import ./cast
 import ./fates { Request }
+import ./frame { ticks_per_second }
 import ./placing { Plan }
 import ./scene { AntCount, Heading, Length, Scene, Start, Track, first_mark, max_ants }
 
@@ -88,9 +89,10 @@ pub fn Line.request(self, ants: AntCount) -> Request {
     ["fall", name] => :fall(@ant_named(name, ants))
     ["turns", name] => :turn_count(@ant_named(name, ants))
     ["meetings"] => :meeting_count
+    ["where", name, time] => :place(@ant_named(name, ants), @ticks(time))
     ["home"] => :laps_until_home
     else => fail @bad(
-      "this isn't a twig, a hoop or a question: first, last, fall NAME, turns NAME, meetings or home"
+      "this isn't a twig, a hoop or a question: first, last, fall NAME, turns NAME, meetings, home or where NAME T"
     )
   }
 }
@@ -101,6 +103,26 @@ fn Line.ant_named(self, name: Str, ants: AntCount) -> Int {
   }
 
   fail @bad("there's no `{name}` here: the ants run from {cast.name(0)} to {cast.name(ants - 1)}")
+}
+
+const max_seconds = 1_000_000
+
+fn Line.ticks(self, word: Str) -> Size {
+  parse_ticks(word)
+    else fail @bad("`{word}` isn't a whole or half second from 0.5 to {max_seconds}")
+}
+
+fn parse_ticks(word: Str) -> Size? {
+  (whole, fraction) = word.cut('.')
+  half = if fraction is some(digits) { try parse_half(digits) } else { 0 }
+  ticks = try whole.parse_digits_max(10, max_seconds) * ticks_per_second + half
+  if 1 <= ticks <= max_seconds * ticks_per_second { ticks } else { none }
+}
+
+// Reads the digits after a point, as a number of halves.
+fn parse_half(digits: Str) -> Int? {
+  half = try "05".find(try digits.get(0))
+  if digits.bytes[1..].all(digit => digit == '0') { half } else { none }
 }
 
 fn Line.whole_number(self, word: Str) -> Int {

@@ -304,3 +304,48 @@ test "--answers needs --lesson, and doesn't go with --key" with scenarios {
     expect result.exit_code == 2 and result.stdout == "" and result.stderr.contains("--answers")
   })
 }
+
+test "a lesson of my own ants and questions is printed in today's words" with scenarios {
+  with_tool(() => {
+    file =
+      "# warm-up\ntwig 100: 70L 20R  50L\n  where Bo 17.5\nlast\n\nhoop 24: 0R 9L\nhome\nmeetings\n"
+    stdout = """
+      Puzzle 1 of 2: Ants on a Twig
+      (ants --lesson week.txt)
+
+      3 ants stand on a twig that is 100 cm long, marked from its left end. They all
+      set off at the same moment, and walk at 1 cm a second. Whenever two ants meet,
+      both turn back at once. An ant that reaches an end falls off.
+
+          Ada  at  20 cm, facing right
+          Bo   at  50 cm, facing left
+          Cleo at  70 cm, facing left
+
+      QUESTIONS
+
+      1.  Where is Bo after 17.5 s?
+
+      2.  Who falls off last, and when?
+
+
+      Puzzle 2 of 2: Ants on a Hoop
+      (ants --lesson week.txt)
+
+      2 ants stand on a hoop that is 24 cm around, marked clockwise from 0. They all
+      set off at the same moment, and walk at 1 cm a second. Whenever two ants meet,
+      both turn back at once.
+
+          Ada  at   0 cm, facing clockwise
+          Bo   at   9 cm, facing counterclockwise
+
+      QUESTIONS
+
+      1.  A beetle looks in every 24 s. When does it first find every ant back on
+          its own mark?
+
+      2.  How many meetings are there in the first 24 s?
+
+      """
+    expect run_lesson(file) == CommandResult { stdout }
+  })
+}

@@ -5,7 +5,7 @@ import ./scene { Heading, Track }
 pub fn seconds(ticks: Size) -> Text { "{halves(ticks)} s" }
 pub fn centimeters(steps: Size) -> Text { "{halves(steps)} cm" }
 
-fn halves(count: Size) -> Text {
+pub fn halves(count: Size) -> Text {
   if count % 2 == 0 { "{count / 2}" } else { "{count / 2}.5" }
 }
 

@@ -2,7 +2,8 @@
 // answer by a different way from the walk, and the tests compare the two.
 import ./cast { name }
 import ./fates { Question }
-import ./phrases { direction, listed, names }
+import ./frame { steps_per_cm }
+import ./phrases { centimeters, direction, halves, listed, names, seconds }
 import ./scene { Heading, Scene }
 
 // Returns what the straight lines say about the whole scene, which the single reasons build on.
@@ -27,6 +28,10 @@ pub fn reason(scene: Scene, question: Question) -> Text {
     :mark_after_lap(ant, _) => mark_reason(scene, ant)
     :visitor(host, laps, _) => visitor_reason(scene, host, laps)
     :laps_until_home(_) => home_reason(scene)
+    :place(ant, time, _) if scene.layout.track is :twig => twig_place_reason(scene, ant, time)
+    :place(ant, time, _) => hoop_place_reason(scene, ant, time)
+    :fallen(time, fall) =>
+      "{fall_reason(scene, fall.ant)} So by {seconds(time)}, {name(fall.ant)} has fallen off."
   }
 }
 
@@ -209,5 +214,102 @@ fn home_reason(scene: Scene) -> Text {
   """
     The ants are home when they have moved a multiple of {count} places. At {places} a lap, that first
     happens after {laps.with_noun("lap", "laps")}, or {laps * scene.layout.length} s.
+    """
+}
+
+// Returns where each ant's straight line is after so many ticks, in steps that don't wrap.
+fn lines_at(scene: Scene, time: Int) -> List<Int> {
+  List.filled_by(scene.headings.size, line => {
+    scene.layout.marks[line] * steps_per_cm + scene.headings[line].sign * time
+  })
+}
+
+fn places_listed(places: [Int]) -> Text { "{listed(places.map(place => halves(place)))} cm" }
+
+fn twig_place_reason(scene: Scene, ant: Int, time: Size) -> Text {
+  lines = lines_at(scene, time)
+  places = lines.filter(at => 0 < at < scene.layout.length * steps_per_cm).sorted()
+  subject = match places.size {
+    count if count == lines.size => "the lines are"
+    1 => "the only line still on the twig is"
+    else => "the lines still on the twig are"
+  }
+
+  gone = lines.count(at => at <= 0)
+  carried = "carried {names(List.filled_by(gone, other => other))} off the left end"
+  order = match gone {
+    0 => "No ant passes another, so {name(ant)} is still"
+    1 => "One line has {carried}, so {name(ant)} is now"
+    else => "{gone} lines have {carried}, so {name(ant)} is now"
+  }
+
+  """
+    After {seconds(time)}, {subject} at {places_listed(places)}. {order} number {ant - gone + 1} from
+    the left, at {centimeters(places[ant - gone])}.
+    """
+}
+
+fn hoop_place_reason(scene: Scene, ant: Int, time: Size) -> Text {
+  span = scene.layout.length * steps_per_cm
+  (laps, rest) = (time / span, time % span)
+  if shared_heading(scene) is some(way) {
+    return """
+      {name(ant)} never turns. It starts at {scene.layout.marks[ant]} cm, and walks
+      {laps_and(laps, rest, "cm")} {direction(:hoop, way)}, to
+      {centimeters(lines_at(scene, time)[ant].floor_mod(span))}.
+      """
+  }
+
+  if laps == 0 {
+    return "After {seconds(rest)}, {part_lap_reason(scene, ant, ant, rest)}"
+  }
+
+  owner = (ant + laps * shift(scene)).floor_mod(scene.headings.size)
+  move = """
+    {name(ant)} moves {moves(laps * shift(scene))} around the ring of {scene.headings.size}, to
+    starting mark number {owner + 1}, at {scene.layout.marks[owner]} cm
+    """
+  if rest == 0 {
+    return "That is {laps.with_noun("lap", "laps")}, in which {move}."
+  }
+
+  """
+    That is {laps_and(laps, rest, "s")}. In {laps.with_noun("lap", "laps")}, {move}. After
+    {seconds(rest)} more, {part_lap_reason(scene, ant, owner, rest)}
+    """
+}
+
+fn laps_and(laps: Int, rest: Size, unit: Str) -> Text {
+  var parts = List<Text>()
+  if laps > 0 { parts.push(laps.with_noun("lap", "laps")) }
+  if rest > 0 { parts.push("{halves(rest)} {unit}") }
+  listed(parts)
+}
+
+// Follows an ant from the owner's starting mark for less than a lap. Lines are counted as they pass
+// a point beside the 0 mark, since one may start or stop on the mark itself.
+fn part_lap_reason(scene: Scene, ant: Int, owner: Int, time: Size) -> Text {
+  span = scene.layout.length * steps_per_cm
+  lines = lines_at(scene, time)
+  places = lines.map(at => at.floor_mod(span)).sorted()
+  (rights, lefts) = (lines.count(at => at >= span), lines.count(at => at < 0))
+  var passers = List<Text>()
+  if rights > 0 {
+    passers.push("{rights.with_noun("line", "lines")} going clockwise")
+  }
+
+  if lefts > 0 {
+    passers.push("{lefts.with_noun("line", "lines")} going counterclockwise")
+  }
+
+  subject = if passers.is_empty() { "no line" } else { listed(passers) }
+  verb = if rights + lefts > 1 { "pass" } else { "passes" }
+
+  rank = (owner + rights - lefts).floor_mod(places.size)
+  order = if rank == owner { "is still" } else { "goes from number {owner + 1} to" }
+  """
+    the lines are at {places_listed(places)}. On the way, {subject} {verb} the point just
+    counterclockwise of 0, so {name(ant)} {order} number {rank + 1} in that list, at
+    {centimeters(places[rank])}.
     """
 }

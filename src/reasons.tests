@@ -45,10 +45,16 @@ test "ants that walk apart never meet or turn" {
     == [:heading("Every meeting"), :paragraph("No two ants ever meet.")]
 }
 
-test "each reason ends in the answer that the walk gave" (sketch: Sketch, seed: u8) {
+test "each reason ends in the answer that the walk gave" (sketch: Sketch, seed: u8, late: u16) {
   scene = sketch.scene()
   var rng = random.new(seed)
-  for question in Fates(edit rng, Walk(scene)).questions {
+  var fates = Fates(edit rng, Walk(scene))
+  for ant in 0..scene.headings.size {
+    fates.ask(:place(ant, 1 + rng.below(2 * scene.layout.length)))
+    fates.ask(:place(ant, 1 + Int(late)))
+  }
+
+  for question in fates.questions {
     ending = match question {
       :first_off(fall) | :last_off(fall) =>
         " {fall.time / 2} s to reach the {fall.end} end. By then it carries {name(fall.ant)}."
@@ -62,6 +68,11 @@ test "each reason ends in the answer that the walk gave" (sketch: Sketch, seed: 
       :mark_after_lap(_, mark) => " {mark} cm."
       :visitor(_, _, guest) => " {name(guest)}."
       :laps_until_home(laps) => " {laps * scene.layout.length} s."
+      :place(_, _, place) => " {centimeters(place)}."
+      :fallen(time, fall) => {
+        expect one_line(reason(scene, question)).contains("reach the {fall.end} end")
+        " {fall.time / 2} s. So by {seconds(time)}, {name(fall.ant)} has fallen off."
+      }
     }
 
     expect one_line(reason(scene, question)).ends_with(ending)

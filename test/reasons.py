@@ -5,15 +5,16 @@ The key argues by the straight lines. This gets the same facts from the collisio
 """
 import itertools
 import re
+from fractions import Fraction
 
-from sheets import SIGNS, samples
+from sheets import NUMBER, SIGNS, decimal, samples
 
 
 def assert_states(sheet, text, expected):
     """Compares the facts that a text states, in their order, and ignores the words around them."""
     words = [*sheet.names, "left", "right", "clockwise", "counterclockwise", "shortest", "longest", "One"]
-    stated = re.findall(rf"\d+|[×+=-]|\b(?:{'|'.join(words)})(?=most|\b)", text)
-    facts = [str(fact) for fact in expected]
+    stated = re.findall(rf"\d+(?:\.5)?|[×+=-]|\b(?:{'|'.join(words)})(?=most|\b)", re.sub(r",(?=\d)", "", text))
+    facts = [fact if isinstance(fact, str) else decimal(fact) for fact in expected]
     assert stated == facts, (text, facts)
 
 
@@ -67,6 +68,16 @@ class Twig:
         terms = " + ".join(map(str, counts)).split() + ["="] if len(counts) > 1 else []
         return ["right", "left", *terms, len(self.meetings)]
 
+    def where_reason(self, name, time):
+        places, _, falls = self.sheet.play(self.sheet.signs, time)
+        if name in falls:
+            return [*self.reason(f"Which end does {name}"), time, name]
+        left = sorted((place, other) for other, place in places.items() if other not in falls)
+        gone = [other for other in self.sheet.names if other in falls and falls[other][1] == "left"]
+        carried = ["One" if len(gone) == 1 else len(gone), *gone, "left"] if gone else []
+        rank = left.index((places[name], name)) + 1
+        return [time, *(place for place, _ in left), *carried, name, rank, "left", places[name]]
+
     def turns_reason(self, name):
         ant, end = self.sheet.names.index(name), self.falls[name][1]
         back = -SIGNS[end]
@@ -101,6 +112,28 @@ class Hoop:
             return [self.sheet.direction(self.shift), self.sheet.length]
         return [self.sheet.length, 0, self.rights, "clockwise", self.lefts, "counterclockwise", *self.moves(1)]
 
+    def where_reason(self, name, time):
+        sheet, ant = self.sheet, self.sheet.names.index(name)
+        laps, rest = divmod(time, sheet.length)
+        places = sheet.play(sheet.signs, time)[0]
+        if not self.meetings:
+            return [name, sheet.marks[ant], *filter(None, (laps, rest)), sheet.direction(self.shift), places[name]]
+
+        owner = sheet.names.index(self.owners(laps)[ant])
+        whole = [name, *self.moves(laps), self.count, owner + 1, sheet.marks[owner]]
+        if not rest:
+            return [laps, *whole]
+
+        # The point beside 0 is a quarter of a centimeter short of it, where no line starts or stops.
+        passing = [sign for mark, sign in zip(sheet.marks, sheet.signs)
+                   if sheet.wrapped(sign * (Fraction(-1, 4) - mark)) < rest]
+        passers = [fact for sign in (1, -1) if sign in passing for fact in (passing.count(sign), sheet.direction(sign))]
+        in_order, rank = sorted(places.values()), (owner + sum(passing)) % self.count
+        assert in_order[rank] == places[name]
+        ranks = [rank + 1] if rank == owner else [owner + 1, rank + 1]
+        return [*([laps, rest, laps, *whole] if laps else []),
+                rest, *in_order, *passers, "counterclockwise", 0, name, *ranks, places[name]]
+
     def reason(self, question):
         sheet = self.sheet
         if found := re.match(r"Where is (\w+)", question):
@@ -127,7 +160,9 @@ def check(handouts):
     assert_states(sheet, overview, track.overview())
     for index, (question, entry) in enumerate(zip(handouts.items, sections["Answers"], strict=True), 1):
         _answer, reason = entry.removeprefix(f"{index}. {question} ").split(". ", 1)
-        assert_states(sheet, reason, track.reason(question))
+        where = handouts.is_chosen and re.match(rf"Where is (\w+) after {NUMBER}", question)
+        assert_states(sheet, reason,
+                      track.where_reason(where[1], Fraction(where[2])) if where else track.reason(question))
 
 
 for handouts in samples(["fates"]):

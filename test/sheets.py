@@ -66,6 +66,10 @@ class Observation:
         self.place = Fraction(place) if place else {"left": 0, "right": sheet.length}[self.end]
 
 
+def decimal(number):
+    return str(float(number)).removesuffix(".0")
+
+
 def one_line(text):
     return " ".join(text.split())
 
@@ -79,7 +83,7 @@ class Handouts:
         subprocess.run([os.environ["PROGRAM"], *self.options.split(), "--out", "made"], check=True,
                        stdout=subprocess.DEVNULL)
         self.files = {path.name: path.read_text() for path in Path("made").iterdir()}
-        self.number = ""
+        self.number, self.is_chosen = "", False
         self.read(ask, track, ants, length)
 
     def read(self, ask, track, ants, length):
@@ -114,7 +118,7 @@ class Lesson(Handouts):
         lines = [f"{track} {length}: {ants}", *questions]
         print(lines, flush=True)
         Path("week.txt").write_text("\n".join(lines))
-        self.options, self.number = "--lesson week.txt", "Puzzle 1 of 1: "
+        self.options, self.number, self.is_chosen = "--lesson week.txt", "Puzzle 1 of 1: ", bool(questions)
         subprocess.run([os.environ["PROGRAM"], *self.options.split(), "--out", "lesson"], check=True,
                        stdout=subprocess.DEVNULL)
         self.files = {path.name.replace("-1", ""): path.read_text() for path in Path("lesson").iterdir()}
@@ -157,5 +161,8 @@ def samples(asks=("fates", "directions"), seeds=6):
         if "fates" in asks:
             yield Lesson(track, length, ants)
             for name in ("Ada", "Bo"):
-                yield Lesson(track, length, ants, ["meetings", f"turns {name}", f"fall {name}"]
-                             if track == "twig" else ["home", "meetings"])
+                questions = [f"turns {name}", f"fall {name}"] if track == "twig" else ["home"]
+                times = [0.5, 3, 7, length // 2 + 0.5, length - 1, length, 2 * length + 4]
+                yield Lesson(track, length, ants, ["meetings", *questions, *(f"where {name} {t}" for t in times)])
+    if "fates" in asks:
+        yield Lesson("hoop", 997, "0L 5R 700L", ["where Bo 999999.5", "where Cleo 1000000"])

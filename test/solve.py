@@ -4,7 +4,7 @@ import itertools
 import re
 from fractions import Fraction
 
-from sheets import NUMBER, samples
+from sheets import NUMBER, decimal, samples
 
 
 def solve_fates(sheet, question):
@@ -21,8 +21,9 @@ def solve_fates(sheet, question):
         return f"{sum(found[1] in meeting for meeting in meetings)}."
     if re.fullmatch(rf"How many meetings are there in (all|the first {sheet.length} s)\?", question):
         return f"{len(meetings)}."
-    if found := re.fullmatch(r"Where is (\w+) after (\d+) s\?", question):
-        return f"At {sheet.play(sheet.signs, int(found[2]))[0][found[1]]} cm."
+    if found := re.fullmatch(rf"Where is (\w+) after {NUMBER} s\?", question):
+        places, _, falls = sheet.play(sheet.signs, Fraction(found[2]))
+        return f"Off the {falls[found[1]][1]} end." if found[1] in falls else f"At {decimal(places[found[1]])} cm."
     if found := re.fullmatch(r"Who is on (\w+)'s starting mark after (\d+) s\?", question):
         places = sheet.play(sheet.signs, int(found[2]))[0]
         [name] = [name for name in places if places[name] == starts[found[1]]]
