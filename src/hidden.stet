@@ -19,7 +19,14 @@ pub fn random_hidden(edit rng: Rng, plan: Plan) -> Hidden {
   require plan.ants <= max_hidden_ants
 
   walk = Walk(random_scene(edit rng, plan))
-  observations = choose_observations(edit rng, walk)
+  hide(edit rng, walk) else panic("every line ends in a fall or crosses another")
+}
+
+// Returns none if the deduction can't settle these ants, whatever is observed.
+pub fn hide(edit rng: Rng, take walk: Walk) -> Hidden? {
+  require walk.ant_count() <= max_hidden_ants
+
+  observations = try choose_observations(edit rng, walk)
 
   // The deduction only proposes. This check knows nothing of the trick, and it decides.
   if not is_only_fit(walk.scene, observations) {
@@ -30,8 +37,8 @@ pub fn random_hidden(edit rng: Rng, plan: Plan) -> Hidden {
 }
 
 // Returns observations, in order of time, that let the deduction settle every ant.
-fn choose_observations(edit rng: Rng, walk: Walk) -> List<Observation> {
-  claim all_true_of(walk, result)
+fn choose_observations(edit rng: Rng, walk: Walk) -> List<Observation>? {
+  claim if result is some(observations) { all_true_of(walk, observations) }
 
   layout = walk.scene.layout
   var clues = all_in(walk).filter_map(observation => trace_back(layout, observation))
@@ -53,7 +60,7 @@ fn choose_observations(edit rng: Rng, walk: Walk) -> List<Observation> {
     next = most_helpful(layout, chosen, wanted)
       else most_helpful(layout, chosen, subtle)
       else most_helpful(layout, chosen, clues)
-      else panic("every line ends in a fall or crosses another")
+      else return none
     chosen.push(next)
   }
 

@@ -1,5 +1,5 @@
 import random
-import ./samples { model_places }
+import ./samples { Sketch, model_places }
 import ./scene { Heading, Scene, Track }
 
 type FewAnts = Int where 2 <= it <= 7
@@ -66,4 +66,12 @@ test "the observed ants have already turned, if such observations are enough" (
   }
 
   expect puzzle.observations.map(observation => observation.time).is_sorted()
+}
+
+test "any ants are hidden unless all their clues together leave one open" (sketch: Sketch) {
+  walk = Walk(sketch.scene())
+  layout = walk.scene.layout
+  clues = all_in(walk).filter_map(observation => trace_back(layout, observation))
+  var rng = random.new(0)
+  expect (hide(edit rng, walk) is none) == (deduce(layout, clues).open_count() > 0)
 }

@@ -2,6 +2,7 @@
 // looked at, so that a failure names the first bad one.
 import random { Rng }
 import ./fates { Fates, random_fates }
+import ./hidden { Hidden, hide, max_hidden_ants, random_hidden }
 import ./lesson_lines { Ants, BadLine, Line, lines_of }
 import ./page { Handouts }
 import ./puzzle { Puzzle }
@@ -37,8 +38,34 @@ pub fn read(file: Str) -> List<Puzzle> {
 // This is given nothing but the puzzle's own lines, so it can't depend on the rest of the lesson.
 fn read_puzzle(top: Line, questions: [Line]) -> Puzzle uses nothing {
   ants = top.ants()
+  if questions.first() is some(line) and line.hides_directions() {
+    hidden = hidden_puzzle(ants, line)
+    if questions.get(1) is some(extra) {
+      if not extra.hides_directions() { _ = extra.request(ants.count()) }  // It may be a typo.
+      fail extra.bad(stands_alone)
+    }
+
+    return :directions(hidden)
+  }
+
   usual = usual_fates(ants)
   :fates(if questions.is_empty() { usual } else { chosen_fates(usual.walk, questions) })
+}
+
+const stands_alone = "`directions` has to be its puzzle's only question"
+
+fn hidden_puzzle(ants: Ants, line: Line) -> Hidden {
+  if ants.count() > max_hidden_ants {
+    fail line.bad("`directions` takes at most {max_hidden_ants} ants")
+  }
+
+  var rng = rng_for(ants)
+  match ants {
+    :seeded(plan, _) => random_hidden(edit rng, plan)
+    :own(scene) => hide(edit rng, Walk(scene)) else fail line.bad(
+      "following observations back and counting can't settle these ants' directions"
+    )
+  }
 }
 
 fn usual_fates(ants: Ants) -> Fates {
@@ -57,6 +84,7 @@ fn chosen_fates(walk: Walk, questions: [Line]) -> Fates {
   layout = walk.scene.layout
   var fates = Fates.without_questions(walk)
   for index, line in questions {
+    if line.hides_directions() { fail line.bad(stands_alone) }
     request = line.request(layout.ant_count())
     if index == max_questions {
       fail line.bad("a puzzle has at most {max_questions} questions")

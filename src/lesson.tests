@@ -190,3 +190,41 @@ test "the first bad line counts blank lines and comments" {
   expect problem_in("# three ants/hoop 20: 0R 5L 12R//home/where Dot 3/twig 10: 0R 4L")
     == "5: there's no `Dot` here: the ants run from Ada to Cleo"
 }
+
+test "my own ants' directions can be hidden" {
+  expect answers("twig 60: 5R 12R 26L 31L 37R/directions")
+    == "1.1 Ada R, Bo R, Cleo L, Dot L, Eli R."
+  expect answers("hoop 12: 0L 4L 8L/directions") == "1.1 Ada L, Bo L, Cleo L."
+}
+
+test "directions stands alone" {
+  pair = each("directions/last", "last/directions", "directions/directions")
+  expect problem_in("twig 9: 1R 4L/{pair}")
+    == "3: `directions` has to be its puzzle's only question"
+  expect problem_in("twig 9: 1R 4L/directions/Twig 9: 1R 4L").starts_with("3: this isn't a twig")
+}
+
+test "directions takes at most 16 ants" {
+  ants = each("17 ants seed 1", List.filled_by(17, ant => "{ant + 1}R").join(" "))
+  expect problem_in("twig 30: {ants}/directions") == "2: `directions` takes at most 16 ants"
+}
+
+// Every sighting of these ants could be on either of two lines.
+test "directions that the deduction can't settle are refused, before any later line" {
+  expect problem_in("hoop 4: 0R 2R/directions{each("", "/meetings")}")
+    == "2: following observations back and counting can't settle these ants' directions"
+}
+
+const pieces = [
+  "twig 20: 3 ants seed 5",
+  "hoop 20: 4 ants seed 3\ndirections",
+  "hoop 20: 12R 0R 5L 9R",
+  "twig 30: 5R 12R 16L 21L 27R\ndirections",
+  "twig 20: 2R 5L 7R 9L",
+  "twig 20: 2R 5L\nwhere Bo 3\nlast",
+]
+
+test "a puzzle is the same whichever others are around it" {
+  lesson = [each(pieces), each(pieces), pieces[2]]
+  expect read(lesson.join("\n")) == lesson.map(piece => read(piece)[0])
+}

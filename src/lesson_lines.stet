@@ -29,6 +29,13 @@ pub fn Line.starts_puzzle(self) -> Bool { Track.all.any(track => @text.starts_wi
 
 pub type Ants = own(Scene) | seeded(Plan, seed: Size)
 
+pub fn Ants.count(self) -> AntCount {
+  match self {
+    :own(scene) => scene.layout.ant_count()
+    :seeded(plan, _) => plan.ants
+  }
+}
+
 // Reads the line that starts a puzzle.
 pub fn Line.ants(self) -> Ants {
   form = "a puzzle starts like `twig 100: 20R 50L` or `hoop 60: 7 ants seed 3`"
@@ -81,7 +88,9 @@ fn Line.plan(self, track: Track, length: Length, count: Int) -> Plan {
   Plan { track, ants, length }
 }
 
-// Reads a question about a puzzle that has this many ants.
+pub fn Line.hides_directions(self) -> Bool { @text == "directions" }
+
+// Reads any other question, about a puzzle that has this many ants.
 pub fn Line.request(self, ants: AntCount) -> Request {
   match @text.words().list() {
     ["first"] => :first_off
@@ -92,7 +101,7 @@ pub fn Line.request(self, ants: AntCount) -> Request {
     ["where", name, time] => :place(@ant_named(name, ants), @ticks(time))
     ["home"] => :laps_until_home
     else => fail @bad(
-      "this isn't a twig, a hoop or a question: first, last, fall NAME, turns NAME, meetings, home or where NAME T"
+      "this isn't a twig, a hoop or a question: first, last, fall NAME, turns NAME, meetings, home, where NAME T or directions"
     )
   }
 }

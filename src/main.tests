@@ -178,9 +178,10 @@ fn retitled(options: Str, number: Str) -> List<Text> {
 
 test "a lesson prints its seeds' own puzzles, and then all the keys" with scenarios {
   with_tool(() => {
+    (ask, question) = each(("fates", ""), ("directions", "directions\n"))
     first = retitled("--on twig --length 20 --ants 3 --seed 5", "1 of 2")
-    second = retitled("--on hoop --length 60 --ants 4 --seed 3", "2 of 2")
-    file = "twig 20: 3 ants seed 5\nhoop 60: 4 ants seed 3\n"
+    second = retitled("--ask {ask} --on hoop --length 60 --ants 4 --seed 3", "2 of 2")
+    file = "twig 20: 3 ants seed 5\nhoop 60: 4 ants seed 3\n{question}"
     expect run_lesson(file) == CommandResult { stdout: "{first[0]}\n\n{second[0]}" }
     expect run_lesson(file, "--key").stdout
       == [first[0], second[0], first[1], second[1]].join("\n\n")

@@ -123,7 +123,7 @@ class Lesson(Handouts):
                        stdout=subprocess.DEVNULL)
         self.files = {path.name.replace("-1", ""): path.read_text() for path in Path("lesson").iterdir()}
         written = sorted((int(ant[:-1]), {"L": -1, "R": 1}[ant[-1]]) for ant in ants.split())
-        self.read("fates", track, len(written), length)
+        self.read("directions" if "directions" in questions else "fates", track, len(written), length)
         assert list(zip(self.sheet.marks, self.signs)) == written
 
 
@@ -158,6 +158,8 @@ def samples(asks=("fates", "directions"), seeds=6):
         yield Handouts(ask, track, most_ants, most_ants + 1, 1)
         yield Handouts(ask, track, most_ants, 1000, 1)
     for track, length, ants in own_ants():
+        if "directions" in asks and len(ants.split()) <= 16:
+            yield Lesson(track, length, ants, ["directions"])
         if "fates" in asks:
             yield Lesson(track, length, ants)
             for name in ("Ada", "Bo"):
