@@ -131,9 +131,58 @@ pub fn Fates.new(edit rng: Rng, take walk: Walk) -> Fates {
 
 pub fn Fates.without_questions(take walk: Walk) -> Fates { Fates { walk, questions: [] } }
 
-pub fn Fates.ask(edit self, request: Request) { @questions.push(answered(@walk, request)) }
+pub fn Fates.ask(edit self, request: Request) {
+  require names_an_ant(@walk, request)
+  claim @walk == old @walk
+  claim fails == not can_be_asked(@walk, request)
+  claim if succeeds {
+    asked = (old @questions).size
+    @questions.size == asked + 1
+      and @questions[..asked] == old @questions
+      and is_for(@questions[asked], request)
+  }
+
+  @questions.push(answered(@walk, request))
+}
+
+fn names_an_ant(walk: Walk, request: Request) -> Bool {
+  match request {
+    :fall(ant) | :turn_count(ant) | :place(ant, _) => 0 <= ant < walk.ant_count()
+    :first_off | :last_off | :meeting_count | :laps_until_home => true
+  }
+}
+
+spec fn can_be_asked(walk: Walk, request: Request) -> Bool {
+  match request {
+    :first_off => any ant in 0..walk.ant_count() { walk.is_first_off(ant) }
+    :last_off => any ant in 0..walk.ant_count() { walk.is_last_off(ant) }
+    :fall(_) | :turn_count(_) => walk.scene.layout.track is :twig
+    :laps_until_home => walk.scene.layout.track is :hoop
+    :meeting_count | :place(_, _) => true
+  }
+}
+
+// Whether this is the question that was requested, about the same ant and the same time.
+spec fn is_for(question: Question, request: Request) -> Bool {
+  match question {
+    :first_off(_) => request is :first_off
+    :last_off(_) => request is :last_off
+    :fall(fall) => request == :fall(fall.ant)
+    :turn_count(ant, _) => request == :turn_count(ant)
+    :meeting_count(_) => request is :meeting_count
+    :laps_until_home(_) => request is :laps_until_home
+    :place(ant, time, _) | :fallen(time, Fall { ant, .. }) => request == :place(ant, time)
+    :mark_after_lap(_, _) | :visitor(_, _, _) => false
+  }
+}
 
 fn answered(walk: Walk, request: Request) -> Question {
+  require names_an_ant(walk, request)
+  claim fails == not can_be_asked(walk, request)
+  claim if succeeds {
+    is_for(result, request) and has_no_tie(walk, result) and is_right(walk, result)
+  }
+
   is_twig = walk.scene.layout.track is :twig
   match request {
     :first_off if is_twig => :first_off(fall_of(walk, walk.first_off() else fail Refusal.tie))
@@ -148,6 +197,9 @@ fn answered(walk: Walk, request: Request) -> Question {
 }
 
 fn whereabouts(walk: Walk, ant: Int, time: Size) -> Question {
+  require 0 <= ant < walk.ant_count()
+  claim is_for(result, :place(ant, time)) and is_right(walk, result)
+
   if walk.scene.layout.track is :hoop {
     return :place(ant, time, place_on_hoop(walk.scene, ant, time))
   }

@@ -25,6 +25,7 @@ pub fn random_hidden(edit rng: Rng, plan: Plan) -> Hidden {
 // Returns none if the deduction can't settle these ants, whatever is observed.
 pub fn hide(edit rng: Rng, take walk: Walk) -> Hidden? {
   require walk.ant_count() <= max_hidden_ants
+  claim if result is some(hidden) { hidden.walk == old walk }
 
   observations = try choose_observations(edit rng, walk)
 

@@ -30,6 +30,15 @@ pub data Start { mark: Int, heading: Heading }
 
 // The ants may come in any order, but each needs a mark of its own on the track.
 pub fn Scene.of(track: Track, length: Length, starts: [Start]) -> Scene {
+  // No ant is moved, turned, lost or added.
+  claim result.layout.track == track and result.layout.length == length
+  claim result.layout.marks.size == starts.size
+  claim every start in starts {
+    any ant, mark in result.layout.marks {
+      mark == start.mark and result.headings[ant] == start.heading
+    }
+  }
+
   in_order = starts.sorted_by(start => start.mark)
   Scene {
     layout: Layout { track, length, marks: in_order.map(start => start.mark) },
