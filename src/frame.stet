@@ -192,7 +192,6 @@ pub fn place_on_hoop(scene: Scene, ant: Int, time: Size) -> Int {
     frame = frame.next()
     if frame.repeats(start) {
       prove frame.is_shifted(start, frame.ants[0].at - start.ants[0].at)
-      prove frame == after_ticks(start, done + 1)
       proof places_repeat(start, done + 1, frame.ants[0].at - start.ants[0].at, time, ant)
       return frame_at(scene, time % (done + 1)).place(ant)
     }
@@ -249,18 +248,6 @@ proof fn keeps_walking(start: Frame, time: Int) {
   }
 }
 
-proof fn shift_lasts_a_tick(
-  frame: Frame,
-  next: Frame,
-  other: Frame,
-  other_next: Frame,
-  steps: Int,
-) {
-  require frame.is_shifted(other, steps), next.follows(frame), other_next.follows(other)
-
-  claim next.is_shifted(other_next, steps)
-}
-
 // The law of motion only compares places, so frames that are a shift apart stay so.
 proof fn stays_shifted(start: Frame, period: Size, steps: Int, time: Size) {
   require start.is_within(2000), period > 0, after_ticks(start, period).is_shifted(start, steps)
@@ -271,13 +258,6 @@ proof fn stays_shifted(start: Frame, period: Size, steps: Int, time: Size) {
     stays_shifted(start, period, steps, time - 1)
     keeps_walking(start, time)
     keeps_walking(start, time + period)
-    shift_lasts_a_tick(
-      after_ticks(start, time + period - 1),
-      after_ticks(start, time + period),
-      after_ticks(start, time - 1),
-      after_ticks(start, time),
-      steps,
-    )
   }
 }
 
@@ -302,7 +282,6 @@ proof fn places_repeat(start: Frame, period: Size, steps: Int, time: Size, ant: 
     stays_shifted(start, period, steps, time - period)
     laps_keep_places(after_ticks(start, time), after_ticks(start, time - period), steps, ant)
     places_repeat(start, period, steps, time - period, ant)
-    prove (time - period) % period == time % period
   }
 }
 
