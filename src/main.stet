@@ -90,13 +90,12 @@ fn files_for(handouts: [Handouts], is_lesson: Bool) -> List<(Text, Text)> {
   files
 }
 
-fn would_replace(files: [(Text, Text)], folder: Path, other: Path) -> Bool {
-  files.any(((name, _)) => io.is_same_file("{folder}/{name}", other))
+fn would_replace(files: [(Text, Text)], folder: io.Folder, path: Path) -> Bool {
+  kept = io.stat(path) else return false
+  files.any(((name, _)) => folder.stat(name) is some(found) and found.is_same_file(kept))
 }
 
-fn save(files: [(Text, Text)], path: Path) {
-  folder = io.Folder.open_or_create(path)
-
+fn save(files: [(Text, Text)], folder: io.Folder) {
   // Runs take turns, or one's puzzle could get the other's key.
   _lock: io.Lock? = folder.lock() catch io.Error { reason: :unsupported, .. } { none }
 
@@ -121,14 +120,15 @@ fn main() -> u8 {
     [make_puzzle(options)]
   }
 
-  if options.out is some(folder) {
+  if options.out is some(out) {
     files = files_for(handouts, is_lesson: options.lesson is not none)
     {
-      if options.lesson is some(file) and would_replace(files, folder.path(), file.path()) {
+      folder = io.Folder.open_or_create(out.path())
+      if options.lesson is some(file) and would_replace(files, folder, file.path()) {
         return io.report(2, "ants: --out would save over the lesson's own file")
       }
 
-      save(files, folder.path())
+      save(files, folder)
     } catch e {
       return io.report(1, "ants: {e}")
     }

@@ -21,3 +21,13 @@ chmod 600 week/key.txt
 "$PROGRAM" --out week > printed
 test "$(ls -l week/puzzle.txt | cut -c 1-10)" = -rw-r--r--
 test "$(ls -l week/key.txt | cut -c 1-10)" = -rw-------
+
+# A sheet that's a link out of the folder is refused in the same words, with or without a lesson.
+echo 'twig 9: 1R 4L' > lesson.txt
+mkdir linked
+ln -s ../first linked/key.txt
+code=0
+"$PROGRAM" --lesson lesson.txt --out linked 2> err || code=$?
+test "$code" = 1
+"$PROGRAM" --out linked 2>&1 | cmp - err
+test "$(ls linked)" = key.txt
