@@ -3,6 +3,9 @@
 ## Open questions
 - A lesson keeps today's limit that a track has more centimeters than ants, so a hoop with an ant on
   every mark, like `hoop 3: 0R 1L 2R`, is refused. Should my own ants be allowed to fill a hoop?
+- With `directions` and my own crowded ants, observations can be so close that their rings in the key's
+  chart hide each other's numbers. The clipped number was accepted as rare, and here it's common, as with
+  16 ants on neighboring marks of 1,000 cm. The list below the chart has them all. Is that fine too?
 
 ## Rules that must always hold
 1. Meeting times are exact: nothing is rounded, and no meeting is missed or made up.

@@ -20,11 +20,47 @@ Build it with `stet build -o tmp/ants`. Then:
 | `--ants N` | from 2 to 26, or to 16 with hidden directions | 7 |
 | `--length CM` | more than the number of ants, and at most 1000 | 60 |
 | `--seed N` | which puzzle to make | a new one |
+| `--lesson FILE` | makes a whole lesson, in place of the options above | |
+| `--answers` | prints only a lesson's answers, for marking, and doesn't go with `--key` | |
 | `--key` | prints the key after the puzzle | |
 | `--out FOLDER` | saves puzzle.svg, puzzle.txt, key.svg and key.txt there, replacing any old ones | |
 
 The line under each title has the options that make that puzzle again. The largest puzzles take about
-a second. The exit code is 2 for a wrong option, and 1 if something couldn't be written.
+a second. The exit code is 2 for a wrong option or a bad lesson, and 1 if something couldn't be read or
+written.
+
+## Lessons
+`tmp/ants --lesson week.txt` makes 1 to 12 puzzles from a file like this:
+
+    # warm-up
+    twig 100: 20R 50L 70L
+    where Bo 17.5
+    last
+
+    hoop 60: 7 ants seed 3
+    directions
+
+Blank lines, extra spaces and lines that start with # are ignored. A puzzle starts with its track, its
+length and its ants, within the limits above. Your own ants are different whole marks in any order, each
+with R (right, or clockwise) or L, and are named Ada, Bo, Cleo and so on from the lowest mark. Up to 10
+questions follow, one a line. With none, the puzzle gets the usual ones.
+
+| Question | On | Asks |
+|-|-|-|
+| `first`, `last` | a twig | who falls off first or last, which is an error if it's a tie |
+| `fall NAME` | a twig | which end that ant falls from, and when |
+| `turns NAME` | a twig | how many times it turns back |
+| `home` | a hoop | when a beetle that looks in every lap first finds each ant on its own mark |
+| `meetings` | both | how many meetings there are, in the first lap on a hoop |
+| `where NAME T` | both | where that ant is after T seconds, a whole or half number from 0.5 to 1000000 |
+| `directions` | both | which way each ant was facing. It has to be the only question |
+
+`--key` prints all the keys after all the puzzles. `--out` saves all the puzzles in puzzle.txt and all the
+keys in key.txt, with puzzle-1.svg, key-1.svg and so on to hand out one at a time. A bad lesson prints and
+saves nothing, and the message names its first bad line.
+
+The largest lesson of questions takes about a second. Hiding the directions of 16 of your own ants on
+1,000 cm can take 7 seconds a puzzle, when the first observation comes late.
 
 ## What's proved
 - No ant ever passes another, on a twig or around a hoop. Each walks at the one speed, and turns just
@@ -33,14 +69,19 @@ a second. The exit code is 2 for a wrong option, and 1 if something couldn't be 
   are all of those in the first lap, each once and in order of time. A twig has none after that lap,
   and none beyond its ends.
 - Every ant falls off a twig within one lap, and never comes back.
-- Who falls off first or last is asked just when one ant does so alone, and that ant is the answer.
+- Who falls off first or last is among the usual questions just when one ant does so alone, and that
+  ant is the answer.
+- Putting your own ants in order keeps each one's mark and direction, and adds none.
+- A lesson's question, once it's read, is added after the earlier ones, about the ant and the time that
+  were asked for. It's refused just when it's a tie or is for the other track.
 - Every other answer about fates is what the ants do: when and at which end an ant falls, how often it
-  turns, how many meetings there are, who is where after whole laps, and the first lap that brings
-  everyone home.
+  turns, how many meetings there are, where an ant is at any time, however late, or that it has
+  fallen by then, who is where after whole laps, and the first lap that brings everyone home.
 - Each observation is true: that ant is seen, meets its neighbor or falls off at that time and place.
 
 These proofs stop at the calculated answers and observations, before they're put into words or drawn.
-They're about runs that finish, and don't say that a puzzle is always found.
+They're about runs that finish, and don't say that a puzzle is always found. Reading a lesson's words,
+and passing its ants and questions on to the proved code, is only tested.
 
 ## What's checked on every run
 Exactly one choice of hidden directions fits the observations. Before a puzzle is shown, the ants are
@@ -49,8 +90,9 @@ skipped, and that it misses no choice in which the ants would really be seen, me
 observed. That it never has to stop the program is only tested.
 
 ## What's only tested
-The scripts in test/ read the saved sheets, from 2 ants on 3 cm up to the largest puzzles. They share
-no code with the program, and walk the ants collision by collision in exact fractions.
+The scripts in test/ read the saved sheets, from 2 ants on 3 cm up to the largest puzzles, and
+lessons whose ants are crowded, tie or never meet. They share no code with the program, and walk the ants
+collision by collision in exact fractions.
 
 | Script | What it checks |
 |-|-|
@@ -59,12 +101,15 @@ no code with the program, and walk the ants collision by collision in exact frac
 | deductions.py | Each step of a deduction follows from those before it, and they end in the key's answer. |
 | explanations.py | Each sentence of the key's paragraphs on the trick and on counting is true of the ants. |
 | lineups.py | Each drawn ant has the right name, mark and direction, and a hidden direction isn't shown. |
+| names.py | Each name in a picture is large enough, on the page and clear of other text, by estimated letter widths. |
 | paths.py | The key's zigzags, straight lines, dots and rings are where its axes say they should be. |
 | words.py | A puzzle has its rules and its task and nothing else, and each SVG has its text's words. |
 | seeds.sh | 220 sets of options still make the puzzles that they always have. |
+| lessons.sh | So do 12 puzzles about a lesson's own ants, and the largest lesson of questions runs. |
 
 The tests in src/ compare the walks, answers and clues with a model that has no collisions. They also
 cover the options, how scenes and observations are chosen, that the observations are few, and that a
-puzzle is always found. Saving is tested with a full disk, read-only files and two runs at once.
+seed's puzzle is always found. For lessons, they cover each error, and that a puzzle is the same
+whichever others are around it. Saving is tested with a full disk, read-only files and two runs at once.
 
-Nothing checks how the sheets look, such as whether crowded names overlap.
+Apart from the names, nothing checks how the sheets look.
