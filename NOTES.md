@@ -1,11 +1,10 @@
 # Notes
 
 ## Open questions
-- A lesson keeps today's limit that a track has more centimeters than ants, so a hoop with an ant on
-  every mark, like `hoop 3: 0R 1L 2R`, is refused. Should my own ants be allowed to fill a hoop?
-- With `directions` and my own crowded ants, observations can be so close that their rings in the key's
-  chart hide each other's numbers. The clipped number was accepted as rare, and here it's common, as with
-  16 ants on neighboring marks of 1,000 cm. The list below the chart has them all. Is that fine too?
+- With my own ants and `directions`, the puzzle's first line, like `(twig 60: 5R 12R 26L)`, is the
+  answer. Rule 6 outranks showing it, so it's on the key and not on the puzzle. Without its Rs and Ls it
+  would break rule 10. To get the key for such a sheet later, I have to have kept it, or solve the sheet
+  and type its ants in. Is that fine, or should the sheet carry a code that a lesson can read back?
 
 ## Rules that must always hold
 1. Meeting times are exact: nothing is rounded, and no meeting is missed or made up.
@@ -18,12 +17,16 @@
 8. Every answer in a lesson is what my ants, just as I wrote them, really do, however late I ask.
 9. A lesson's puzzle depends only on its own lines. Rerunning the lesson, or adding, removing or moving
    other puzzles, changes only the numbering.
+10. Any first line that a sheet shows, typed without its parentheses as one line of a new lesson, with
+    the same questions, makes the same puzzle again.
+11. A lesson's puzzle keeps the ants, questions, observations and answers that it has always had.
 
 Rules 1 to 7 hold for every puzzle of a lesson too.
 
 ## Other rules
 - Ants are points, start on different whole centimeters, and never start on a twig's end.
 - Names run in alphabetical order from the left, or clockwise from a hoop's 0 mark.
+- A track has more centimeters than ants, so a hoop with an ant on every mark is refused.
 - A seed's starting marks are spread out enough to draw, its directions are well mixed, and there's
   always a meeting. My own ants are used as given, even if they're crowded, tie or never meet.
 - A seed's twig with a tie for first or last is drawn again, up to 50 times. If a tie remains, as it
@@ -46,9 +49,16 @@ Rules 1 to 7 hold for every puzzle of a lesson too.
   counting, and that way needs every observation. A cleverer argument may need fewer. If that way can't
   settle my own ants, `directions` is an error.
 - A sighting is never at a moment when that ant could be meeting another.
+- Rings in the key's chart may hide each other's numbers, since the list below it has them all.
 - A hoop's key draws and lists one lap, even if a question asks about more.
 - A lesson's words, names, R and L have to be in the case shown, and a comment needs a line of its own.
   A time may have extra zeros, like 17.50. A question may be asked twice.
+- A lesson's puzzles and keys show the puzzle's first line under `(ants --lesson FILE)`, except on a
+  puzzle that hides my own ants' directions. It's tidied: my own ants in order of their marks, no leading
+  zeros, no space before the colon, and single spaces elsewhere.
+- In text, that line is in parentheses, and breaks at the last space that fits in 78 characters, with no
+  indent. In an SVG it's small and gray, has no parentheses, wraps if it must, stays on the page and
+  touches nothing.
 - A bad lesson's message names the first line that can't follow those above it, counting blank lines and
   comments. A lesson with no puzzle is blamed on line 1.
 - If `--out` can't write one of its files, it replaces none of them. That includes a file that's
