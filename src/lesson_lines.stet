@@ -1,4 +1,4 @@
-// Reads the single lines of a lesson file.
+// Reads the single lines of a lesson file, and writes a puzzle's first line back.
 import ./cast
 import ./fates { Request }
 import ./frame { ticks_per_second }
@@ -33,6 +33,17 @@ pub fn Ants.count(self) -> AntCount {
   match self {
     :own(scene) => scene.layout.ant_count()
     :seeded(plan, _) => plan.ants
+  }
+}
+
+// Returns the tidy form of the line that starts a puzzle with these ants.
+pub fn Ants.to_line(self) -> Text {
+  match self {
+    :own(Scene { layout, headings }) => {
+      starts = List.filled_by(headings.size, ant => "{layout.marks[ant]}{headings[ant].letter}")
+      "{layout.track} {layout.length}: {starts.join(" ")}"
+    }
+    :seeded(plan, seed) => "{plan.track} {plan.length}: {plan.ants} ants seed {seed}"
   }
 }
 
