@@ -15,28 +15,31 @@ const max_questions = 10
 // been handed out.
 const own_seed = 0
 
-pub fn read(file: Str) -> List<Puzzle> {
+// `ants` is what the puzzle's first line says.
+pub data Entry { ants: Ants, puzzle: Puzzle }
+
+pub fn read(file: Str) -> List<Entry> {
   lines = lines_of(file)
   if lines.is_empty() {
     fail BadLine { number: 1, problem: "the lesson has no puzzles" }
   }
 
-  var puzzles = List<Puzzle>(), start = 0
+  var entries = List<Entry>(), start = 0
   for end in 1..=lines.size {
     if end < lines.size and not lines[end].starts_puzzle() { continue }
-    if puzzles.size == max_puzzles {
+    if entries.size == max_puzzles {
       fail lines[start].bad("a lesson has at most {max_puzzles} puzzles")
     }
 
-    puzzles.push(read_puzzle(lines[start], lines[start + 1..end]))
+    entries.push(read_entry(lines[start], lines[start + 1..end]))
     start = end
   }
 
-  puzzles
+  entries
 }
 
 // This is given nothing but the puzzle's own lines, so it can't depend on the rest of the lesson.
-fn read_puzzle(top: Line, questions: [Line]) -> Puzzle uses nothing {
+fn read_entry(top: Line, questions: [Line]) -> Entry uses nothing {
   ants = top.ants()
   if questions.first() is some(line) and line.hides_directions() {
     hidden = hidden_puzzle(ants, line)
@@ -45,11 +48,12 @@ fn read_puzzle(top: Line, questions: [Line]) -> Puzzle uses nothing {
       fail extra.bad(stands_alone)
     }
 
-    return :directions(hidden)
+    return Entry { ants, puzzle: :directions(hidden) }
   }
 
   usual = usual_fates(ants)
-  :fates(if questions.is_empty() { usual } else { chosen_fates(usual.walk, questions) })
+  fates = if questions.is_empty() { usual } else { chosen_fates(usual.walk, questions) }
+  Entry { ants, puzzle: :fates(fates) }
 }
 
 const stands_alone = "`directions` has to be its puzzle's only question"
@@ -101,12 +105,18 @@ fn chosen_fates(walk: Walk, questions: [Line]) -> Fates {
   fates
 }
 
-pub fn handouts(puzzles: [Puzzle], file_name: Str) -> List<Handouts> {
-  List.filled_by(puzzles.size, index => {
-    var sheets = puzzles[index].handouts("ants --lesson {file_name}")
-    number = "Puzzle {index + 1} of {puzzles.size}: "
+pub fn handouts(entries: [Entry], file_name: Str) -> List<Handouts> {
+  List.filled_by(entries.size, index => {
+    Entry { ants, puzzle } = entries[index]
+    var sheets = puzzle.handouts("ants --lesson {file_name}")
+    number = "Puzzle {index + 1} of {entries.size}: "
     sheets.puzzle.title.insert(0, number)
     sheets.key.title.insert(0, number)
+
+    // My own ants' line says which way each faces, so if that's the question, only the key has it.
+    is_answer = ants is :own(_) and puzzle is :directions(_)
+    if not is_answer { sheets.puzzle.first_line = ants.to_line() }
+    sheets.key.first_line = ants.to_line()
     sheets
   })
 }

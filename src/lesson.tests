@@ -38,7 +38,7 @@ test "a seeded puzzle has the limits of the options" {
 }
 
 fn scene_in(file: Str) -> Scene {
-  match read(file)[0] {
+  match read(file)[0].puzzle {
     :fates(fates) => fates.walk.scene
     :directions(hidden) => hidden.walk.scene
   }
@@ -82,7 +82,7 @@ test "I can place from 2 to 26 ants" {
 }
 
 test "the usual questions leave out a tie among my own ants" {
-  [:fates(fates)] = read("twig 10: 3R 7L") else panic("not one puzzle")
+  [Entry { puzzle: :fates(fates), .. }] = read("twig 10: 3R 7L") else panic("not one puzzle")
   expect fates.questions is [:fall(_), :meeting_count(1), :turn_count(_, 1)]
 }
 
@@ -147,7 +147,7 @@ test "a tie is reported before a later line that can't be read" {
 // Returns the answers to `where` for each of these ants and times.
 fn places(top: Str, asked: Str) -> Text {
   file = "{top}\nwhere {asked.replace(", ", "\nwhere ")}"
-  read(file)[0].handouts("").answers.join(" ")
+  read(file)[0].puzzle.handouts("").answers.join(" ")
 }
 
 test "an ant on a twig has a place until the moment that it falls" {
@@ -227,4 +227,39 @@ const pieces = [
 test "a puzzle is the same whichever others are around it" {
   lesson = [each(pieces), each(pieces), pieces[2]]
   expect read(lesson.join("\n")) == lesson.map(piece => read(piece)[0])
+}
+
+fn sheets_for(file: Str) -> Handouts { handouts(read(file), "week.txt")[0] }
+
+// Returns the lines between a sheet's `(ants --lesson week.txt)` and its first blank line.
+fn first_line_rows(sheet: Text) -> List<Text> {
+  sheet.cut_text("\n\n").0.lines()[2..].map(row => "{row}")
+}
+
+test "a first line of more than 78 characters breaks at the last space that fits" {
+  fits = "hoop 1000: 0R 5L 9R 20L 30R 40L 100L 150R 200L 250R 300L 350R 400L 450R 500L"
+  expect first_line_rows(sheets_for("{fits}\nhome").puzzle.to_text()) == ["({fits})"]
+  expect first_line_rows(sheets_for("{fits.replace("9R", "10R")}\nhome").puzzle.to_text())
+    == ["(hoop 1000: 0R 5L 10R 20L 30R 40L 100L 150R 200L 250R 300L 350R 400L 450R", "500L)"]
+
+  longest = """
+    twig 1000: 999R 950L 912R 870L 833R 790R 745L 700R 671L 630R 588R 540L 505R 470L 422R 390R 345L
+    300R 261L 230R 188R 150L 105R 77L 40R 12R
+    """
+  sheets = sheets_for("{longest.replace("\n", " ")}\nmeetings")
+  expect first_line_rows(each(sheets.puzzle, sheets.key).to_text()) == [
+    "(twig 1000: 12R 40R 77L 105R 150L 188R 230R 261L 300R 345L 390R 422R 470L 505R",
+    "540L 588R 630R 671L 700R 745L 790R 833R 870L 912R 950L 999R)",
+  ]
+}
+
+test "the line on a sheet, with the same questions, makes the same puzzle and key again" {
+  ants = each("21L  05R 27R 12R 16L", "04 ants  seed 03", "3 ants seed 72057594037927936")
+  questions = each("", "where Bo 17.5\nmeetings", "directions")
+  sheets = sheets_for(" {each("twig", "hoop")}  030 :{ants}\n{questions}")
+  line = first_line_rows(sheets.key.to_text()).join(" ").trim_prefix("(").trim_suffix(")")
+  expect sheets_for("{line}\n{questions}") == sheets
+
+  is_answer = questions == "directions" and not ants.contains("seed")
+  expect sheets.puzzle.first_line == if is_answer { none } else { sheets.key.first_line }
 }

@@ -63,9 +63,9 @@ fn make_puzzle(options: Options) -> Handouts {
 
 fn make_lesson(file: cli.File) -> List<Handouts> {
   // A comment may be in any encoding, since it's ignored.
-  puzzles = lesson.read(io.read(file.path()).utf8_lossy())
+  entries = lesson.read(io.read(file.path()).utf8_lossy())
   name = file.text().cut_last('/').1 else file.text()
-  lesson.handouts(puzzles, printf.replace_control_chars(name))
+  lesson.handouts(entries, printf.replace_control_chars(name))
 }
 
 fn puzzles_text(handouts: [Handouts]) -> Text {

@@ -14,8 +14,9 @@ pub type Block =
   | lineup(Layout, headings: List<Heading>?)
   | paths(Walk, observations: List<Observation>)  // only in a picture
 
-// `recipe` is the command line that makes the puzzle again.
-pub data Page { title: Text, recipe: Text, blocks: List<Block> }
+// `recipe` is the command line that made the puzzle. A lesson's file may have changed since, so its
+// pages can also have `first_line`, which starts the same puzzle in any lesson.
+pub data Page { title: Text, recipe: Text, first_line: Text? = none, blocks: List<Block> }
 
 // `answers` has the bare answer to each question, for marking.
 pub data Handouts { puzzle: Page, key: Page, answers: List<Text> }
@@ -24,6 +25,7 @@ const width = 78
 
 pub fn Page.to_text(self) -> Text {
   var parts: List<Text> = ["{@title}\n({@recipe})"]
+  if @first_line is some(line) { parts.extend(wrap("({line})", width)) }
   for block in @blocks {
     lines = match block {
       :heading(text) => wrap(text.upper_ascii(), width)

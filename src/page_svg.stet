@@ -8,6 +8,8 @@ import ./paths_picture
 const margin = 50.0
 const line_height = 21.0
 const indent = 26.0
+const small_print = Font { size: 11.0, color: faint_ink }
+const small_line_height = 15.0
 
 // SVG can't wrap text, so this is how many characters fit on a line, even in a wide font.
 const line_length = 88
@@ -15,9 +17,17 @@ const line_length = 88
 pub fn to_svg(page: Page) -> Text {
   var parts: List<Html> = [
     label(Point { x: margin, y: 66.0 }, page.title, Font { size: 28.0, is_bold: true }),
-    label(Point { x: margin, y: 88.0 }, page.recipe, Font { size: 11.0, color: faint_ink }),
+    label(Point { x: margin, y: 88.0 }, page.recipe, small_print),
   ]
-  var top = 96.0
+  var baseline = 88.0
+  if page.first_line is some(line) {
+    for row in wrap(line, line_length) {
+      baseline += small_line_height
+      parts.push(label(Point { x: margin, y: baseline }, row, small_print))
+    }
+  }
+
+  var top = baseline + 8.0
   for block in page.blocks {
     if block is not :remark(_) { top += 10.0 }
     picture = draw(block)

@@ -83,7 +83,7 @@ class Handouts:
         subprocess.run([os.environ["PROGRAM"], *self.options.split(), "--out", "made"], check=True,
                        stdout=subprocess.DEVNULL)
         self.files = {path.name: path.read_text() for path in Path("made").iterdir()}
-        self.number, self.is_chosen = "", False
+        self.number, self.is_chosen, self.first_line = "", False, None
         self.read(ask, track, ants, length)
 
     def read(self, ask, track, ants, length):
@@ -123,6 +123,7 @@ class Lesson(Handouts):
                        stdout=subprocess.DEVNULL)
         self.files = {path.name.replace("-1", ""): path.read_text() for path in Path("lesson").iterdir()}
         written = sorted((int(ant[:-1]), {"L": -1, "R": 1}[ant[-1]]) for ant in ants.split())
+        self.first_line = f"{track} {length}: " + " ".join(f"{mark}{'LR'[sign > 0]}" for mark, sign in written)
         self.read("directions" if "directions" in questions else "fates", track, len(written), length)
         assert list(zip(self.sheet.marks, self.signs)) == written
 

@@ -1,5 +1,6 @@
 #!/usr/bin/env python3
 """Checks that a puzzle says what a solver needs and no more, and that each SVG has its text's words."""
+import itertools
 import re
 
 import shapes
@@ -29,10 +30,13 @@ def check_puzzle(handouts):
     else:
         task = ["QUESTIONS", *items]
 
-    assert sheet.text == " ".join([f"{handouts.number}Ants on a {title} (ants {handouts.options})",
+    # A lesson's first line has the directions, so a puzzle that hides them mustn't show it.
+    recipe = f"(ants {handouts.options})"
+    in_full = f"{recipe} ({handouts.first_line})" if handouts.first_line else recipe
+    assert sheet.text == " ".join([f"{handouts.number}Ants on a {title}", recipe if handouts.is_hidden else in_full,
                                    f"{len(rows)} ants stand on a {rules}", *rows, *task]), sheet.text
     assert one_line(handouts.files["key.txt"]).startswith(
-        f"{handouts.number}Ants on a {title}: the key (ants {handouts.options}) ")
+        f"{handouts.number}Ants on a {title}: the key {in_full} ")
     assert not shapes.read(handouts.files["puzzle.svg"]).all("polyline")
 
 
@@ -42,8 +46,10 @@ def check_drawn_words(text, svg):
     pictures = shapes.blocks_with(page, "ellipse") + shapes.blocks_with(page, "polyline")
     title, recipe, *labels = [label for block in page.children if block not in pictures
                               for label in block.all("text")]
-    body = " ".join(label.text.upper() if label["font-size"] == 18 else label.text for label in labels)
-    assert f"{title.text} ({recipe.text}) {body}" == one_line(re.sub(LINEUP_ROW, "", text))
+    rows = list(itertools.takewhile(lambda label: label["font-size"] == recipe["font-size"], labels))
+    first_line = f" ({' '.join(row.text for row in rows)})" if rows else ""
+    body = " ".join(label.text.upper() if label["font-size"] == 18 else label.text for label in labels[len(rows):])
+    assert f"{title.text} ({recipe.text}){first_line} {body}" == one_line(re.sub(LINEUP_ROW, "", text))
 
     # Nothing is written off the page or on top of something else, and the blocks run down the page.
     starts = [label.center() for label in labels]
