@@ -13,6 +13,7 @@ const small_line_height = 15.0
 
 // SVG can't wrap text, so this is how many characters fit on a line, even in a wide font.
 const line_length = 88
+const small_line_length = 105  // for a row of marks in small print
 
 pub fn to_svg(page: Page) -> Text {
   var parts: List<Html> = [
@@ -21,7 +22,7 @@ pub fn to_svg(page: Page) -> Text {
   ]
   var baseline = 88.0
   if page.first_line is some(line) {
-    for row in wrap(line, line_length) {
+    for row in wrap(line, small_line_length) {
       baseline += small_line_height
       parts.push(label(Point { x: margin, y: baseline }, row, small_print))
     }

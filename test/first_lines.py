@@ -1,0 +1,47 @@
+#!/usr/bin/env python3
+"""Checks that a lesson's first line is small, gray, on the page and clear of all else in each SVG."""
+import shapes
+from sheets import Lesson, by_turns
+
+
+def width(text):
+    """This allows for a font as wide as Verdana."""
+    return text["font-size"] * sum(0.36 if letter == " " else 0.7 if letter.isupper() else 0.64 for letter in text.text)
+
+
+def top(text):
+    return text.point(0, text["y"] - text["font-size"]).imag
+
+
+def bottom(text):
+    return text.point(0, text["y"] + 0.25 * text["font-size"]).imag
+
+
+def check_page(svg, line):
+    """Returns how many rows the line takes. Only the heading's texts are outside a block's group."""
+    page = shapes.read(svg)
+    _title, recipe, *rows = [shape for shape in page.children if shape.tag == "text"]
+    assert " ".join(row.text for row in rows) == line
+    for above, row in zip([recipe, *rows], rows):
+        assert {**row.attributes, "y": 0} == {**recipe.attributes, "y": 0}
+        assert bottom(above) < top(row)
+        assert row["x"] + width(row) < page["width"] - row["x"]
+
+    blocks = [shape for shape in page.children if shape.tag == "g"]
+    assert all(bottom(rows[-1]) < block.origin.imag for block in blocks)
+    assert all(bottom(rows[-1]) < top(text) for block in blocks for text in block.all("text"))
+    return len(rows)
+
+
+# The last of these is the longest line there is.
+row_counts = set()
+for track in ("twig", "hoop"):
+    for count in range(2, 27):
+        lesson = Lesson(track, 1000, by_turns(range(1000 - 33 * count, 1000, 33)), ["meetings"])
+        row_counts |= {check_page(lesson.files[name], lesson.first_line) for name in ("puzzle.svg", "key.svg")}
+assert row_counts == {1, 2}
+
+# The key is the only sheet with the line when my own ants' directions are hidden.
+for track in ("twig", "hoop"):
+    lesson = Lesson(track, 1000, by_turns(range(984, 1000)), ["directions"])
+    assert check_page(lesson.files["key.svg"], lesson.first_line) == 1
