@@ -59,6 +59,11 @@ questions follow, one a line. With none, the puzzle gets the usual ones.
 keys in key.txt, with puzzle-1.svg, key-1.svg and so on to hand out one at a time. A bad lesson prints and
 saves nothing, and the message names its first bad line.
 
+Each puzzle and key shows the puzzle's first line, tidied, like `(twig 100: 20R 50L 70L)`. To get an old
+sheet's key, type that as one line of a new lesson, without the parentheses, and add the same questions.
+If you hide the directions of your own ants, that line is the answer, so only the key shows it. Keep
+that key.
+
 The largest lesson of questions takes about a second. Hiding the directions of 16 of your own ants on
 1,000 cm can take 7 seconds a puzzle, when the first observation comes late.
 
@@ -102,6 +107,7 @@ collision by collision in exact fractions.
 | explanations.py | Each sentence of the key's paragraphs on the trick and on counting is true of the ants. |
 | lineups.py | Each drawn ant has the right name, mark and direction, and a hidden direction isn't shown. |
 | names.py | Each name in a picture is large enough, on the page and clear of other text, by estimated letter widths. |
+| first_lines.py | A lesson's first line in an SVG is styled like the line above, on the page and clear of the rest, by estimated letter widths. |
 | paths.py | The key's zigzags, straight lines, dots and rings are where its axes say they should be. |
 | words.py | A puzzle has its rules and its task and nothing else, and each SVG has its text's words. |
 | seeds.sh | 220 sets of options still make the puzzles that they always have. |
@@ -109,7 +115,9 @@ collision by collision in exact fractions.
 
 The tests in src/ compare the walks, answers and clues with a model that has no collisions. They also
 cover the options, how scenes and observations are chosen, that the observations are few, and that a
-seed's puzzle is always found. For lessons, they cover each error, and that a puzzle is the same
-whichever others are around it. Saving is tested with a full disk, read-only files and two runs at once.
+seed's puzzle is always found. For lessons, they cover each error, that a puzzle is the same
+whichever others are around it, that the first line on a sheet makes the same puzzle again, and that it's
+left off a puzzle that hides your own ants' directions. Saving is tested with a full disk, read-only files
+and two runs at once.
 
-Apart from the names, nothing checks how the sheets look.
+Apart from the names and the first lines, nothing checks how the sheets look.
