@@ -68,31 +68,35 @@ The largest lesson of questions takes about a second. Hiding the directions of 1
 1,000 cm can take 7 seconds a puzzle, when the first observation comes late.
 
 ## What's proved
+A lap is the time that it takes to walk the length of the twig or hoop.
+
 - No ant ever passes another, on a twig or around a hoop. Each walks at the one speed, and turns just
   when it meets another.
-- Meeting times are exact. Ants can only meet on a half second, and the meetings that are calculated
-  are all of those in the first lap, each once and in order of time. A twig has none after that lap,
-  and none beyond its ends.
-- Every ant falls off a twig within one lap, and never comes back.
-- Who falls off first or last is among the usual questions just when one ant does so alone, and that
-  ant is the answer.
-- Putting your own ants in order keeps each one's mark and direction, and adds none.
-- A lesson's question, once it's read, is added after the earlier ones, about the ant and the time that
-  were asked for. It's refused just when it's a tie or is for the other track.
-- Every other answer about fates is what the ants do: when and at which end an ant falls, how often it
-  turns, how many meetings there are, where an ant is at any time, however late, or that it has
-  fallen by then, who is where after whole laps, and the first lap that brings everyone home.
+- Meeting times are exact, since ants can only meet on a half second. Every meeting in the first lap is
+  found, once and in order of time, and none is made up.
+- Every ant falls off a twig within one lap, and never comes back or meets another.
+- You're never asked who falls off first or last when it's a tie. Without a tie, a twig's usual questions
+  always ask it, and the answer is the right ant.
+- Every other answer about fates is what the ants do:
+  - on a twig, when and at which end an ant falls, and how often it turns
+  - on a hoop, who is where after whole laps, and the first lap that brings everyone home
+  - on both, how many meetings there are in the first lap, and where an ant is at any time, however
+    late, or that it has fallen by then
 - Each observation is true: that ant is seen, meets its neighbor or falls off at that time and place.
+- Sorting your own ants by their marks keeps each one's mark and direction, and adds none.
+- A lesson's questions about fates keep their order, and each is answered for the ant and the time that
+  you asked about. The calculation refuses one just when it's a tie or is for the other track.
 
-These proofs stop at the calculated answers and observations, before they're put into words or drawn.
-They're about runs that finish, and don't say that a puzzle is always found. Reading a lesson's words,
-and passing its ants and questions on to the proved code, is only tested.
+The proofs cover the calculation, and not what comes before or after it. These are only tested:
+- reading a lesson, holding it to its limits, and passing its ants and questions to the calculation
+- putting the answers and observations into words and pictures
+- the key's explanations, which are worked out separately from its answers
+- that the calculation always finishes without crashing, and that a seed always gives a puzzle
 
 ## What's checked on every run
 Exactly one choice of hidden directions fits the observations. Before a puzzle is shown, the ants are
 walked for every choice, and the program stops if another fits. It's proved that this check can't be
-skipped, and that it misses no choice in which the ants would really be seen, meet and fall as
-observed. That it never has to stop the program is only tested.
+skipped, and that it misses no choice that fits. That it never has to stop the program is only tested.
 
 ## What's only tested
 The scripts in test/ read the saved sheets, from 2 ants on 3 cm up to the largest puzzles, and
