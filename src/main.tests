@@ -161,6 +161,12 @@ test "a key that can't be saved leaves the old puzzle with its key" with scenari
   })
 }
 
+test "a disk that fails only when key.txt is synced leaves the old sheets" with scenarios {
+  with_tool(() => {
+    expect not replace_all_or_none(() => main_host().set_disk_fault(:error_after(4)))
+  })
+}
+
 fn run_lesson(file: Str, options: Str = "") -> CommandResult {
   write_file("spring/week.txt", file)
   run_command("--lesson spring/week.txt {options}")
