@@ -265,6 +265,66 @@ test "if any of a lesson's files is read-only, none is replaced" with scenarios 
   })
 }
 
+const old_lesson = "twig 3: 1R 2L\nmeetings\n"
+const new_lesson = "twig 4: 1R 3L\nmeetings\ntwig 5: 1R 4L\nmeetings\n"
+
+// Saves `new_lesson` in "wanted", and `old_lesson` in "week", which then lacks two of the new
+// names.
+fn prepare_lessons() {
+  write_file("old.txt", old_lesson)
+  write_file("new.txt", new_lesson)
+  expect run_command("--lesson new.txt --out wanted").exit_code == 0
+  expect run_command("--lesson old.txt --out week").exit_code == 0
+}
+
+fn visible_files_in(folder: Path) -> List<(Text, Text)> {
+  files_in(folder).filter(((name, _)) => not name.starts_with("."))
+}
+
+const most_calls = 260
+
+// Saves one lesson over another. After `calls` of its calls to the disk, the next `failures` fail.
+fn save_with_failures(calls: Size, failures: Size, has_links: Bool) {
+  prepare_lessons()
+  before = files_in("week")
+  main_host().edit_disk(disk => {
+    disk.supports_links = has_links
+    disk.failing_calls = [calls] + List.filled(failures - 1, 0)
+  })
+
+  result = run_command("--lesson new.txt --out week")
+  unused = main_host().edit_disk(disk => replace(edit disk.failing_calls, []))
+  if calls == most_calls { expect unused.size == failures }  // So no call was left out.
+
+  after = visible_files_in("week")
+  if result.exit_code == 0 {
+    expect after == files_in("wanted") and result.stderr == ""
+  } else {
+    expect result.exit_code == 1 and result.stdout == ""
+    if result.stderr.contains("may be mixed") {
+      expect failures > 1
+    } else {
+      expect after == before
+    }
+  }
+
+  // Saving again mends the folder, and leaves nothing hidden in it.
+  expect run_command("--lesson new.txt --out week").exit_code == 0
+  expect files_in("week") == files_in("wanted")
+}
+
+test "whichever call to the disk fails, the sheets are all new or all as they were" with scenarios {
+  set_time_limit(120s)
+  with_tool(() => save_with_failures(each(0..=most_calls), 1, has_links: each(true, false)))
+}
+
+test "a disk that goes on failing never mixes the sheets without a word" with scenarios {
+  set_time_limit(120s)
+  with_tool(() => {
+    save_with_failures(each(0..=most_calls), each(2, 1000), has_links: each(true, false))
+  })
+}
+
 test "a bad lesson saves nothing" with scenarios {
   with_tool(() => {
     expect run_lesson("{two_puzzles}twig 2", "--out week").exit_code == 2 and not io.exists("week")
