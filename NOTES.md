@@ -20,6 +20,7 @@
 10. Any first line that a sheet shows, typed without its parentheses as one line of a new lesson, with
     the same questions, makes the same puzzle again.
 11. A lesson's puzzle keeps the ants, questions, observations and answers that it has always had.
+12. A save that fails never leaves old and new sheets mixed without telling me.
 
 Rules 1 to 7 hold for every puzzle of a lesson too.
 
@@ -61,8 +62,11 @@ Rules 1 to 7 hold for every puzzle of a lesson too.
   touches nothing.
 - A bad lesson's message names the first line that can't follow those above it, counting blank lines and
   comments. A lesson with no puzzle is blamed on line 1.
-- If `--out` can't write one of its files, it replaces none of them. That includes a file that's
-  read-only or a symbolic link. A kill or a power cut while they're renamed into place can mix them.
+- A save that fails, at whatever step, exits with 1, leaves every sheet as it was and adds none. A sheet
+  that's read-only or a symbolic link makes it fail. If the disk won't let the old sheets be put back, the
+  message says "may be mixed", and they stay in the folder as `.ants-NUMBER-old-NAME~`.
+- A kill or a power cut can mix the sheets, and leave such hidden files. The next good save removes all
+  that are named `.ants-…~`, unless the disk has no locks.
 - `--out` leaves other files alone, even the last sheets of an earlier, longer lesson. It refuses, with
   exit code 2, to save over the lesson's own file.
 - Runs that save to the same folder take turns, unless its disk has no locks.

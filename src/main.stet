@@ -1,6 +1,5 @@
 // The command: reads the options, makes one puzzle or a whole lesson, and prints or saves it.
 import cli
-import file_changes
 import io
 import printf
 import system
@@ -11,6 +10,7 @@ import ./page { Handouts }
 import ./page_svg { to_svg }
 import ./placing { Plan }
 import ./puzzle { Kind, Puzzle }
+import ./saving { Mixed }
 import ./scene { AntCount, Length, Track }
 
 // Makes a puzzle about ants that turn back whenever they meet.
@@ -95,18 +95,6 @@ fn would_replace(files: [(Text, Text)], folder: io.Folder, path: Path) -> Bool {
   files.any(((name, _)) => folder.stat(name) is some(found) and found.is_same_file(kept))
 }
 
-fn save(files: [(Text, Text)], folder: io.Folder) {
-  // Runs take turns, or one's puzzle could get the other's key.
-  _lock: io.Lock? = folder.lock() catch io.Error { reason: :unsupported, .. } { none }
-
-  // No old sheet is replaced until all the new ones have been written.
-  file_changes.save_many((edit batch) => {
-    for (name, text) in files {
-      batch.stage(folder, name, file_changes.SaveOptions { mode: 0o666 }, add => add(text))
-    }
-  })
-}
-
 fn main() -> u8 {
   options = cli.read<Options>("ants") catch e { return cli.report(e) }
   handouts: List<Handouts> = if options.lesson is some(file) {
@@ -128,9 +116,12 @@ fn main() -> u8 {
         return io.report(2, "ants: --out would save over the lesson's own file")
       }
 
-      save(files, folder)
+      saving.save(files, folder)
     } catch e {
-      return io.report(1, "ants: {e}")
+      return match e {
+        io.Error(reason) => io.report(1, "ants: {reason}")
+        Mixed(mixed) => io.report(1, "ants: {mixed.cause}, and old and new sheets may be mixed")
+      }
     }
   }
 

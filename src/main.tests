@@ -167,6 +167,18 @@ test "a disk that fails only when key.txt is synced leaves the old sheets" with 
   })
 }
 
+test "sheets are replaced on a disk that can't link, sync a folder or keep modes" with scenarios {
+  with_tool(() => {
+    main_host().edit_disk(disk => {
+      disk.supports_links = false
+      disk.can_sync_folders = false
+      disk.fixed_mode = 0o777
+    })
+
+    expect replace_all_or_none(() => {})
+  })
+}
+
 fn run_lesson(file: Str, options: Str = "") -> CommandResult {
   write_file("spring/week.txt", file)
   run_command("--lesson spring/week.txt {options}")
@@ -303,6 +315,8 @@ fn save_with_failures(calls: Size, failures: Size, has_links: Bool) {
     expect result.exit_code == 1 and result.stdout == ""
     if result.stderr.contains("may be mixed") {
       expect failures > 1
+      contents = files_in("week").map(((_, text)) => text)
+      expect before.all(((_, text)) => contents.has(text))  // No old sheet is lost.
     } else {
       expect after == before
     }

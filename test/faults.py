@@ -1,0 +1,56 @@
+#!/usr/bin/env python3
+"""Has strace fail a real save at each of its calls that can change the folder."""
+import itertools
+import os
+import shutil
+import subprocess
+import sys
+from pathlib import Path
+
+if subprocess.run("strace -o /dev/null true", shell=True).returncode != 0:
+    Path(os.environ["SKIP_FILE"]).write_text("strace can't run here")
+    sys.exit()
+
+
+def save(seed, folder, wrapper=()):
+    return subprocess.run([*wrapper, os.environ["PROGRAM"], "--seed", seed, "--out", folder],
+                          capture_output=True, text=True)
+
+
+def files(folder, pattern="*"):
+    return {path.name: path.read_text() for path in Path(folder).glob(pattern)}
+
+
+def saves_with(call, fault, suffix=""):
+    """Saves new sheets over old ones in d, with the fault at the first such call, then the second, and so on."""
+    for count in itertools.count(1):
+        shutil.rmtree("d", ignore_errors=True)
+        shutil.copytree("old", "d")
+        injection = f"inject={call}:{fault}:when={count}{suffix}"
+        print(injection, flush=True)
+        result = save("2", "d", ["strace", "-f", "-o", "trace", "-e", f"trace={call}", "-e", injection])
+        if "(INJECTED)" not in Path("trace").read_text():
+            assert count > 1 and result.returncode == 0
+            return
+        yield result
+
+
+save("1", "old")
+save("2", "new")
+old, new = files("old"), files("new")
+assert len(old) == len(new) == 4
+
+for call, suffix in [("fsync", ""), ("fsync", "+"), ("pwrite64", ""), ("pwrite64", "+"), ("/^rename", "")]:
+    for result in saves_with(call, "error=ENOSPC", suffix):
+        assert result.returncode == 1 and result.stdout == "" and files("d") == old
+        assert result.stderr.splitlines()[-1].startswith('ants: "d') and "mixed" not in result.stderr
+
+# Once renames stop working, the sheets that were already replaced can't be put back.
+for result in saves_with("/^rename", "error=EIO", "+"):
+    assert result.returncode == 1
+    assert ("may be mixed" in result.stderr) == (files("d", "[!.]*") != old)
+
+# A save can do without links, and without removing its hidden files.
+for call in ("/^link", "/^unlink"):
+    for result in saves_with(call, "error=EPERM", "+"):
+        assert result.returncode == 0 and result.stderr == "" and files("d", "[!.]*") == new
