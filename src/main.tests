@@ -529,3 +529,73 @@ test "a hoop with an ant on every mark is refused" with scenarios {
     }
   })
 }
+
+fn gives_away(showing: Int, hiding: Int) -> Text {
+  "ants: warning: puzzle {showing} shows the directions that puzzle {hiding} hides\n"
+}
+
+const one_seed_twice = "twig 60: 7 ants seed 1\nlast\n\ntwig 100: 7 ants seed 1\ndirections\n"
+
+test "a seed that gives another puzzle's answer away gets a warning" with scenarios {
+  with_tool(() => {
+    expect run_lesson(one_seed_twice, "--answers") == CommandResult {
+      stdout: "1.1 Dot, after 48 s.\n2.1 Ada R, Bo R, Cleo L, Dot R, Eli L, Finn L, Gus R.\n",
+      stderr: gives_away(1, 2),
+    }
+
+    expect run_lesson(one_seed_twice, each("", "--key", "--out week")).stderr == gives_away(1, 2)
+  })
+}
+
+test "so do the same marks, on any track" with scenarios {
+  with_tool(() => {
+    file = """
+      twig 60: 5R 12R 26L
+      directions
+      twig 60: 6R 12R 26L
+      meetings
+      hoop 40: 26L 5R 12R
+      meetings
+      twig 60: 5R 12R 26L
+      fall Bo
+      """
+    expect run_lesson(file, "--answers") == CommandResult {
+      stdout: "1.1 Ada R, Bo R, Cleo L.\n2.1 2.\n3.1 4.\n4.1 The right end, after 55 s.\n",
+      stderr: gives_away(3, 1) + gives_away(4, 1),
+    }
+  })
+}
+
+test "there's no warning if the directions differ, or both puzzles hide them" with scenarios {
+  with_tool(() => {
+    file = """
+      twig 60: 5 ants seed 1
+      meetings
+      twig 60: 7 ants seed 1
+      directions
+      twig 100: 7 ants seed 1
+      directions
+      twig 60: 5R 12L 26L
+      meetings
+      twig 60: 5R 12R 26L
+      directions
+      """
+    stdout = """
+      1.1 3.
+      2.1 Ada R, Bo R, Cleo L, Dot R, Eli L, Finn L, Gus R.
+      3.1 Ada R, Bo R, Cleo L, Dot R, Eli L, Finn L, Gus R.
+      4.1 2.
+      5.1 Ada R, Bo R, Cleo L.
+
+      """
+    expect run_lesson(file, "--answers") == CommandResult { stdout }
+  })
+}
+
+test "a run that fails gives no warning" with scenarios {
+  with_tool(() => {
+    write_file("d/key.txt/notes.txt", "a folder is in the way\n")
+    expect run_lesson(one_seed_twice, "--answers --out d")
+      == CommandResult { exit_code: 1, stderr: "ants: \"d/key.txt\": it's a folder\n" }
+  })
+}
