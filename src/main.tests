@@ -599,3 +599,72 @@ test "a run that fails gives no warning" with scenarios {
       == CommandResult { exit_code: 1, stderr: "ants: \"d/key.txt\": it's a folder\n" }
   })
 }
+
+// With so few choices, puzzles often have their seeds, marks or directions in common.
+table DraftAnts   | text: Str {
+  two_of_seed_0   | "2 ants seed 0"
+  three_of_seed_0 | "3 ants seed 0"
+  two_of_seed_1   | "2 ants seed 1"
+  three_of_seed_1 | "3 ants seed 1"
+  close_pair      | "1R 2L"
+  far_pair        | "3L 1R"
+  parting_pair    | "1L 2R"
+  by_turns        | "1R 2L 3R"
+  two_on_one      | "1R 2R 3L"
+}
+
+data Draft { track: Track, is_long: Bool, ants: DraftAnts, is_hidden: Bool }
+type Drafts = List<Draft> where 1 <= it.size <= 12
+
+// What a reader finds on one printed puzzle or key. `faces_left` is empty if it doesn't say.
+data Reading { seed: Text?, marks: List<Text>, faces_left: List<Bool> }
+
+fn read_sheets(printed: Str) -> List<Reading> {
+  var sheets = List<Reading>()
+  for line in printed.lines() {
+    words = line.words().list()
+    if words is ["Puzzle", ..] {
+      sheets.push(Reading { seed: none, marks: [], faces_left: [] })
+    }
+
+    edit sheet = sheets.last() else panic("a sheet starts with its title")
+    match words {
+      [_, _, _, "ants", "seed", seed] => sheet.seed = "{seed}"
+      [_, "at", mark, "cm"] => sheet.marks.push(mark)
+      [_, "at", mark, "cm,", "facing", way] => {
+        sheet.marks.push(mark)
+        sheet.faces_left.push(way is "left" | "counterclockwise")
+      }
+      else => {}
+    }
+  }
+
+  sheets
+}
+
+test "the warnings name just the printed puzzles that give an answer away" (drafts: Drafts)
+    with scenarios {
+  with_tool(() => {
+    file = drafts.map(draft => {
+      question = if draft.is_hidden { "directions" } else { "meetings" }
+      "{draft.track} {if draft.is_long { 9 } else { 4 }}: {draft.ants.text}\n{question}\n"
+    })
+
+    result = run_lesson(file.join(""), "--key")
+    sheets = read_sheets(result.stdout)
+    expect result.exit_code == 0 and sheets.size == 2 * drafts.size
+
+    var warnings = ""
+    for hiding, key in sheets[drafts.size..] {
+      if not drafts[hiding].is_hidden { continue }
+      for showing, puzzle in sheets[..drafts.size] {
+        is_related = puzzle.marks == key.marks or (key.seed is not none and puzzle.seed == key.seed)
+        if is_related and puzzle.faces_left == key.faces_left {
+          warnings.add(gives_away(showing + 1, hiding + 1))
+        }
+      }
+    }
+
+    expect result.stderr == warnings
+  })
+}
