@@ -22,7 +22,8 @@
 11. A lesson's puzzle keeps the ants, questions, observations and answers that it has always had.
 12. A save that fails never leaves old and new sheets mixed without telling me.
 
-Rules 1 to 7 hold for every puzzle of a lesson too.
+Rules 1 to 7 hold for every puzzle of a lesson too. Where one puzzle gives another's answer away, rule 9
+keeps both as they are, and I get a warning.
 
 ## Other rules
 - Ants are points, start on different whole centimeters, and never start on a twig's end.
@@ -62,6 +63,11 @@ Rules 1 to 7 hold for every puzzle of a lesson too.
   touches nothing.
 - A bad lesson's message names the first line that can't follow those above it, counting blank lines and
   comments. A lesson with no puzzle is blamed on line 1.
+- The warning that one puzzle shows what another hides comes just when the directions are the same, ant for
+  ant, and so are the seeds or the starting marks, whatever the tracks and lengths. My own ants have no
+  seed. Each pair gets a line, in order of the hiding puzzle and then the showing one.
+- Warnings go to standard error, and only once a run has succeeded, which includes printing. They change
+  neither the exit code nor what's printed or saved.
 - A save that fails, at whatever step, exits with 1, leaves every sheet as it was and adds none. A sheet
   that's read-only or a symbolic link makes it fail. If the disk won't let the old sheets be put back, the
   message says "may be mixed", and they stay in the folder as `.ants-NUMBER-old-NAME~`.

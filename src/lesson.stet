@@ -121,6 +121,29 @@ pub fn handouts(entries: [Entry], file_name: Str) -> List<Handouts> {
   })
 }
 
+// Returns a warning for each pair of puzzles in which one gives the other's answer away.
+pub fn warnings(entries: [Entry]) -> List<Text> {
+  var found = List<Text>()
+  for i, hiding in entries {
+    for j, showing in entries {
+      if showing.gives_away(hiding) {
+        found.push("puzzle {j + 1} shows the directions that puzzle {i + 1} hides")
+      }
+    }
+  }
+
+  found
+}
+
+// Directions that only match by chance are no clue, since nothing on the sheets links the two.
+fn Entry.gives_away(self, other: Entry) -> Bool {
+  (:fates(shown), :directions(hidden)) = (@puzzle, other.puzzle) else return false
+  has_same_seed =
+    @ants is :seeded(_, seed) and other.ants is :seeded(_, other_seed) and seed == other_seed
+  has_same_marks = shown.walk.scene.layout.marks == hidden.walk.scene.layout.marks
+  shown.walk.scene.headings == hidden.walk.scene.headings and (has_same_seed or has_same_marks)
+}
+
 pub fn marking_list(handouts: [Handouts]) -> Text {
   var list = ""
   for puzzle, sheets in handouts {

@@ -61,11 +61,12 @@ fn make_puzzle(options: Options) -> Handouts {
   Puzzle.from_seed(kind, plan, seed).handouts(recipe)
 }
 
-fn make_lesson(file: cli.File) -> List<Handouts> {
+// Also returns the warnings about the lesson.
+fn make_lesson(file: cli.File) -> (List<Handouts>, List<Text>) {
   // A comment may be in any encoding, since it's ignored.
   entries = lesson.read(io.read(file.path()).utf8_lossy())
   name = file.text().cut_last('/').1 else file.text()
-  lesson.handouts(entries, printf.replace_control_chars(name))
+  (lesson.handouts(entries, printf.replace_control_chars(name)), lesson.warnings(entries))
 }
 
 fn puzzles_text(handouts: [Handouts]) -> Text {
@@ -97,7 +98,7 @@ fn would_replace(files: [(Text, Text)], folder: io.Folder, path: Path) -> Bool {
 
 fn main() -> u8 {
   options = cli.read<Options>("ants") catch e { return cli.report(e) }
-  handouts: List<Handouts> = if options.lesson is some(file) {
+  (handouts, warnings) = if options.lesson is some(file) {
     make_lesson(file) catch e {
       return match e {
         BadLine(bad) => io.report(2, "ants: line {bad.number}: {system.unquoted_line(bad.problem)}")
@@ -105,7 +106,7 @@ fn main() -> u8 {
       }
     }
   } else {
-    [make_puzzle(options)]
+    ([make_puzzle(options)], [])
   }
 
   if options.out is some(out) {
@@ -128,6 +129,9 @@ fn main() -> u8 {
   var text = if options.answers { lesson.marking_list(handouts) } else { puzzles_text(handouts) }
   if options.key { text.add("\n\n{keys_text(handouts)}") }
   io.write_stdout(text) catch e { return io.report(1, "ants: the output is incomplete: {e}") }
+
+  // These come last, so that a run that fails has none.
+  for warning in warnings { io.print_error("ants: warning: {warning}") }
 
   0
 }
