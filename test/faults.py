@@ -1,8 +1,10 @@
 #!/usr/bin/env python3
-"""Has strace fail a real save at each of its calls that can change the folder."""
+"""Has strace fail or interrupt a real save at each of its calls that can change the folder."""
 import itertools
 import os
+import re
 import shutil
+import signal
 import subprocess
 import sys
 from pathlib import Path
@@ -29,12 +31,13 @@ def saves_with(call, fault, suffix=""):
         injection = f"inject={call}:{fault}:when={count}{suffix}"
         print(injection, flush=True)
         result = save("2", "d", ["strace", "-f", "-o", "trace", "-e", f"trace={call}", "-e", injection])
-        if "(INJECTED)" not in Path("trace").read_text():
+        if not re.search("INJECTED|SIGINT", Path("trace").read_text()):
             assert count > 1 and result.returncode == 0
             return
         yield result
 
 
+signal.signal(signal.SIGINT, signal.SIG_DFL)  # The program would inherit it, if it were ignored here.
 save("1", "old")
 save("2", "new")
 old, new = files("old"), files("new")
@@ -54,3 +57,8 @@ for result in saves_with("/^rename", "error=EIO", "+"):
 for call in ("/^link", "/^unlink"):
     for result in saves_with(call, "error=EPERM", "+"):
         assert result.returncode == 0 and result.stderr == "" and files("d", "[!.]*") == new
+
+# Ctrl-C ends the run as it would any other, but not halfway through the sheets, even if it's repeated.
+for suffix in ("", "+"):
+    for result in saves_with("/^rename", "signal=INT", suffix):
+        assert result.returncode == -signal.SIGINT and result.stderr == "" and files("d") in (old, new)
