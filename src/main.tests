@@ -1,7 +1,8 @@
 // These tests run the real main on a simulated machine.
 import file_details
+import sim
 import server/scenarios {
-  CommandResult, check_concurrent, main_host, read_file, run_command, write_file,
+  CommandResult, check_concurrent, main_host, read_file, run_command, start_command, write_file,
 }
 
 fn with_tool(scene: fn()) { scenarios.run(main, autostart: false, scene) }
@@ -336,6 +337,23 @@ test "a disk that goes on failing never mixes the sheets without a word" with sc
   set_time_limit(120s)
   with_tool(() => {
     save_with_failures(each(0..=most_calls), each(2, 1000), has_links: each(true, false))
+  })
+}
+
+test "wherever Ctrl-C comes, the run ends and the sheets are all old or all new" with scenarios {
+  set_time_limit(120s)
+  with_tool(() => {
+    prepare_lessons()
+    before = files_in("week")
+    operation = each(1..=most_calls)
+    run = start_command("--lesson new.txt --out week")
+    (exit_code, sent) =
+      sim.pause_at_file_operation(operation, 1m, () => run.wait_for_exit(2m), _ => run.signal(:int))
+    if operation == most_calls { expect sent is none }  // So no operation was left out.
+
+    after = files_in("week")
+    expect after == before or after == files_in("wanted")
+    expect exit_code == (if sent is none { 0 } else { 130 }) and run.stderr() == ""
   })
 }
 
