@@ -20,7 +20,7 @@
 10. Any first line that a sheet shows, typed without its parentheses as one line of a new lesson, with
     the same questions, makes the same puzzle again.
 11. A lesson's puzzle keeps the ants, questions, observations and answers that it has always had.
-12. A save that fails never leaves old and new sheets mixed without telling me.
+12. A save that fails, or that I interrupt, never leaves old and new sheets mixed without telling me.
 
 Rules 1 to 7 hold for every puzzle of a lesson too. Where one puzzle gives another's answer away, rule 9
 keeps both as they are, and I get a warning.
@@ -71,6 +71,8 @@ keeps both as they are, and I get a warning.
 - A save that fails, at whatever step, exits with 1, leaves every sheet as it was and adds none. A sheet
   that's read-only or a symbolic link makes it fail. If the disk won't let the old sheets be put back, the
   message says "may be mixed", and they stay in the folder as `.ants-NUMBER-old-NAME~`.
+- Ctrl-C during a save lets it finish, and then ends the run, with nothing printed. If that save fails, it's
+  reported as usual. A run that's still waiting for its turn ends at once.
 - A kill or a power cut can mix the sheets, and leave such hidden files. The next good save removes all
   that are named `.ants-…~`, unless the disk has no locks.
 - `--out` leaves other files alone, even the last sheets of an earlier, longer lesson. It refuses, with

@@ -3,6 +3,8 @@
 import file_changes
 import file_details
 import io
+import sockets
+import tasks
 
 // The save failed, and so did putting the old sheets back.
 pub data Mixed { cause: io.Error }
@@ -16,10 +18,24 @@ pub fn save(files: [(Text, Text)], folder: io.Folder) {
   lock: io.Lock? = folder.lock() catch io.Error { reason: :unsupported, .. } { none }
   names = folder.list_names()
 
-  replace_all(files, folder)
+  with_ctrl_c_put_off(() => replace_all(files, folder))
 
   // Earlier runs that couldn't clean up left these. But without a lock, a run may be using them.
   if lock is not none { discard(folder, names.filter(name => is_hidden_name(name))) }
+}
+
+// Ctrl-C only ends the program once `work` is done, however often it's pressed. If `work` fails,
+// it's dropped, so that the failure is still reported.
+fn with_ctrl_c_put_off<E>(work: fn() fails E) {
+  pressed = sockets.receive_signals([:int], signals => {
+    work()
+    signals.next(wait: 0s)
+  })
+
+  if pressed is some(signal) {
+    Signals.exit_with_signal(signal)
+    tasks.quit(signal.exit_code())
+  }
 }
 
 fn replace_all(files: [(Text, Text)], folder: io.Folder) {

@@ -31,7 +31,7 @@ def saves_with(call, fault, suffix=""):
         injection = f"inject={call}:{fault}:when={count}{suffix}"
         print(injection, flush=True)
         result = save("2", "d", ["strace", "-f", "-o", "trace", "-e", f"trace={call}", "-e", injection])
-        if not re.search("INJECTED|SIGINT", Path("trace").read_text()):
+        if len(re.findall(r"(?m)^\d+ +\w+\(", Path("trace").read_text())) < count:  # There are no more calls.
             assert count > 1 and result.returncode == 0
             return
         yield result
@@ -48,17 +48,19 @@ for call, suffix in [("fsync", ""), ("fsync", "+"), ("pwrite64", ""), ("pwrite64
         assert result.returncode == 1 and result.stdout == "" and files("d") == old
         assert result.stderr.splitlines()[-1].startswith('ants: "d') and "mixed" not in result.stderr
 
-# Once renames stop working, the sheets that were already replaced can't be put back.
-for result in saves_with("/^rename", "error=EIO", "+"):
-    assert result.returncode == 1
-    assert ("may be mixed" in result.stderr) == (files("d", "[!.]*") != old)
+# Once renames stop working, the sheets that were replaced can't be put back. Ctrl-C doesn't hide that.
+for fault in ("error=EIO", "error=EIO:signal=INT"):
+    for result in saves_with("/^rename", fault, "+"):
+        assert result.returncode == 1
+        assert ("may be mixed" in result.stderr) == (files("d", "[!.]*") != old)
 
 # A save can do without links, and without removing its hidden files.
 for call in ("/^link", "/^unlink"):
     for result in saves_with(call, "error=EPERM", "+"):
         assert result.returncode == 0 and result.stderr == "" and files("d", "[!.]*") == new
 
-# Ctrl-C ends the run as it would any other, but not halfway through the sheets, even if it's repeated.
+# Ctrl-C ends the run, but not halfway through the sheets, even if it's repeated. Under strace, Stet's own
+# thread may read the signal that the program ends itself by. It then exits with 130, which is the same $?.
 for suffix in ("", "+"):
     for result in saves_with("/^rename", "signal=INT", suffix):
-        assert result.returncode == -signal.SIGINT and result.stderr == "" and files("d") in (old, new)
+        assert result.returncode in (-signal.SIGINT, 130) and result.stderr == "" and files("d") in (old, new)
