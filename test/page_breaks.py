@@ -1,0 +1,47 @@
+#!/usr/bin/env python3
+"""Checks that no picture in an SVG crosses the place where a printed page ends, on letter paper or A4."""
+import re
+
+import shapes
+from sheets import Handouts
+
+PAGES = [(0, 1050), (1180, 2100)]
+
+
+def heights(shape):
+    """Yields heights on the page that this shape stays between. A letter is taken to be as wide as it's tall."""
+    if shape.tag == "text":
+        size = shape["font-size"]
+        reach = size * len(shape.text)
+        left = shape["x"] - reach * {"start": 0, "middle": 0.5, "end": 1}[shape.attributes["text-anchor"]]
+        points = [(x, shape["y"] + size * y) for x in (left, left + reach) for y in (-1, 0.3)]
+    elif shape.tag in ("circle", "ellipse"):
+        radius = max(shape["r"], shape["rx"], shape["ry"]) + shape["stroke-width"] / 2
+        points = [(shape["cx"] + x, shape["cy"] + y) for x in (-radius, radius) for y in (-radius, radius)]
+    elif shape.tag in ("rect", "svg"):  # An inner svg hides what's outside it.
+        points = [(shape["x"], shape["y"]), (shape["x"] + shape["width"], shape["y"] + shape["height"])]
+    elif shape.tag == "line":
+        points = [(shape["x1"], shape["y1"]), (shape["x2"], shape["y2"])]
+    elif shape.tag == "path":
+        pairs = re.findall(r"(-?[\d.]+) (-?[\d.]+)", shape.attributes["d"])
+        points = [(float(x), float(y)) for x, y in pairs]
+    else:
+        assert shape.tag == "g"
+        for child in shape.children:
+            yield from heights(child)
+        return
+    yield from (shape.point(x, y).imag for x, y in points)
+
+
+def check_page(svg, picture_count):
+    page = shapes.read(svg)
+    assert page["width"] == 800
+    pictures = shapes.blocks_with(page, "ellipse") + shapes.blocks_with(page, "polyline")
+    assert len(pictures) == picture_count
+    for picture in pictures:
+        top, bottom = min(heights(picture)), max(heights(picture))
+        assert any(start <= top and bottom <= end for start, end in PAGES), (top, bottom)
+        assert picture.unit == 1 and bottom < page["height"]
+
+
+check_page(Handouts("directions", "hoop", 7, 60, 1).files["key.svg"], 2)
