@@ -1,9 +1,10 @@
 #!/usr/bin/env python3
 """Checks that no picture in an SVG crosses the place where a printed page ends, on letter paper or A4."""
+import itertools
 import re
 
 import shapes
-from sheets import Handouts
+from sheets import Lesson, by_turns, samples
 
 PAGES = [(0, 1050), (1180, 2100)]
 
@@ -43,5 +44,20 @@ def check_page(svg, picture_count):
         assert any(start <= top and bottom <= end for start, end in PAGES), (top, bottom)
         assert picture.unit == 1 and bottom < page["height"]
 
+        # A picture only leaves the first page if there's no room for it there.
+        above = page.children[page.children.index(picture) - 1]
+        assert bottom <= 1050 or max(heights(above)) + bottom - top > 1050
 
-check_page(Handouts("directions", "hoop", 7, 60, 1).files["key.svg"], 2)
+
+def tall_sheets():
+    """Yields what pushes a picture down or makes it taller: a long first line, rows of badges and crowds."""
+    for track, count, gap in itertools.product(("twig", "hoop"), (2, 9, 16, 17, 26), (1, 19, 21, 31, 38)):
+        ants = by_turns(range(999 - gap * (count - 1), 1000, gap))
+        yield Lesson(track, 1000, ants)
+        if count <= 16:
+            yield Lesson(track, 1000, ants, ["directions"])
+
+
+for handouts in itertools.chain(samples(seeds=2), tall_sheets()):
+    check_page(handouts.files["puzzle.svg"], 1)
+    check_page(handouts.files["key.svg"], 1 + handouts.is_hidden)
