@@ -21,6 +21,8 @@
     the same questions, makes the same puzzle again.
 11. A lesson's puzzle keeps the ants, questions, observations and answers that it has always had.
 12. A save that fails, or that I interrupt, never leaves old and new sheets mixed without telling me.
+13. Each picture in an SVG, with its labels, lies wholly above 1,050 px, or wholly between 1,180 and
+    2,100 px, so that no page break cuts it.
 
 Rules 1 to 7 hold for every puzzle of a lesson too. Where one puzzle gives another's answer away, rule 9
 keeps both as they are, and I get a warning.
@@ -52,6 +54,8 @@ keeps both as they are, and I get a warning.
   settle my own ants, `directions` is an error.
 - A sighting is never at a moment when that ant could be meeting another.
 - Rings in the key's chart may hide each other's numbers, since the list below it has them all.
+- An SVG is 800 px wide. A picture that would cross 1,050 px starts at 1,180 px instead, at its full size,
+  and the text after it follows. Nothing else is moved for a page break.
 - A hoop's key draws and lists one lap, even if a question asks about more.
 - A lesson's words, names, R and L have to be in the case shown, and a comment needs a line of its own.
   A time may have extra zeros, like 17.50. A question may be asked twice.

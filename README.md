@@ -29,6 +29,9 @@ The line under each title has the options that make that puzzle again. The large
 a second. The exit code is 2 for a wrong option or a bad lesson, and 1 if something couldn't be read or
 written.
 
+An SVG is one tall sheet, whose pictures keep clear of the page breaks on letter paper and A4. A page
+break may still cut through text.
+
 ## Lessons
 `tmp/ants --lesson week.txt` makes 1 to 12 puzzles from a file like this:
 
@@ -112,6 +115,7 @@ collision by collision in exact fractions.
 | lineups.py | Each drawn ant has the right name, mark and direction, and a hidden direction isn't shown. |
 | names.py | Each name in a picture is large enough, on the page and clear of other text, by estimated letter widths. |
 | first_lines.py | A lesson's first line in an SVG is styled like the line above, on the page and clear of the rest, by estimated letter widths. |
+| page_breaks.py | Each picture, with its labels, is above 1,050 px or between 1,180 and 2,100 px, and is only moved if it has to be. |
 | paths.py | The key's zigzags, straight lines, dots and rings are where its axes say they should be. |
 | words.py | A puzzle has its rules and its task and nothing else, and each SVG has its text's words. |
 | seeds.sh | 220 sets of options still make the puzzles that they always have. |
@@ -124,4 +128,4 @@ whichever others are around it, that the first line on a sheet makes the same pu
 left off a puzzle that hides your own ants' directions. Saving is tested with a full disk, read-only files
 and two runs at once.
 
-Apart from the names and the first lines, nothing checks how the sheets look.
+Apart from the names, the first lines and the page breaks, nothing checks how the sheets look.

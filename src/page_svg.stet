@@ -15,6 +15,9 @@ const small_line_height = 15.0
 const line_length = 88
 const small_line_length = 105  // for a row of marks in small print
 
+// The stretches of an SVG that are printed in one piece, on letter paper and on A4.
+const printed_pages = [(0.0, 1050.0), (1180.0, 2100.0)]
+
 pub fn to_svg(page: Page) -> Text {
   var parts: List<Html> = [
     label(Point { x: margin, y: 66.0 }, page.title, Font { size: 28.0, is_bold: true }),
@@ -32,6 +35,7 @@ pub fn to_svg(page: Page) -> Text {
   for block in page.blocks {
     if block is not :remark(_) { top += 10.0 }
     picture = draw(block)
+    if block is :lineup(_, _) | :paths(_, _) { top = clear_of_breaks(top, picture.height) }
     parts.push(placed(Point { x: margin, y: top }, 0.0, picture.body))
     top += picture.height
   }
@@ -47,6 +51,19 @@ pub fn to_svg(page: Page) -> Text {
     """
   svg.xml()
 }
+
+// Returns the first place, from `top` down, where a picture this tall is all on one printed page.
+fn clear_of_breaks(top: F64, height: F64) -> F64 {
+  for (start, end) in printed_pages {
+    at = max(top, start)
+    if at + height <= end { return at }
+  }
+
+  panic("a sheet's pictures come early enough for its first two pages")
+}
+
+expect clear_of_breaks(550.0, 500.0) == 550.0 and clear_of_breaks(551.0, 500.0) == 1180.0
+expect clear_of_breaks(1100.0, 10.0) == 1180.0 and clear_of_breaks(1600.0, 500.0) == 1600.0
 
 fn draw(block: Block) -> Picture {
   match block {
