@@ -686,3 +686,60 @@ test "the warnings name just the printed puzzles that give an answer away" (draf
     expect result.stderr == warnings
   })
 }
+
+fn still_there(names: Str) -> Text {
+  "ants: warning: old sheets are still in the folder: {names}\n"
+}
+
+test "a shorter lesson leaves a longer one's last sheets, and names them" with scenarios {
+  with_tool(() => {
+    three =
+      "twig 10: 2R 8L\nfall Ada\n\nhoop 12: 0R 9L\nwhere Ada 7\n\ntwig 100: 20R 50L 70L\nlast\n"
+    expect run_lesson(three, "--answers --out d") == CommandResult {
+      stdout: "1.1 The left end, after 8 s.\n2.1 At 2 cm.\n3.1 Cleo, after 80 s.\n",
+    }
+
+    expect run_lesson("twig 30: 4R 10R 25L\nfall Bo\n", "--answers --out d") == CommandResult {
+      stdout: "1.1 The right end, after 26 s.\n",
+      stderr: still_there("puzzle-2.svg, key-2.svg, puzzle-3.svg, key-3.svg"),
+    }
+  })
+}
+
+test "old sheets are named in order of their numbers, and other files aren't" with scenarios {
+  with_tool(() => {
+    names = "key-12.svg puzzle-10.svg key-3.svg puzzle.svg puzzle-1.svg puzzle-13.svg notes.txt"
+    for name in names.words() { write_file("d/{name}", "old\n") }
+    file = "twig 20: 3R 11L\nmeetings\n\nhoop 20: 0R 5L 12R\nhome\n"
+    expect run_lesson(file, "--answers --out d") == CommandResult {
+      stdout: "1.1 1.\n2.1 After 60 s.\n",
+      stderr: still_there("puzzle.svg, key-3.svg, puzzle-10.svg, key-12.svg"),
+    }
+  })
+}
+
+test "a single puzzle names a lesson's old sheets too" with scenarios {
+  with_tool(() => {
+    for name in ["puzzle-1.svg", "key-1.svg", "key.svg"] { write_file("d/{name}", "old\n") }
+    options = "--seed 5 --ants 3 --length 20"
+    expect run_command("{options} --out d") == CommandResult {
+      stdout: run_command(options).stdout,
+      stderr: still_there("puzzle-1.svg, key-1.svg"),
+    }
+  })
+}
+
+test "old sheets are named after the other warnings, and only if the run succeeds" with scenarios {
+  with_tool(() => {
+    write_file("d/key.svg", "old\n")
+    expect run_lesson(one_seed_twice, "--out d").stderr == gives_away(1, 2) + still_there("key.svg")
+
+    unread = start_command("--lesson spring/week.txt --out d")
+    unread.close_output()
+    expect unread.wait_for_exit(1m) == 1 and not unread.stderr().contains("warning")
+
+    file_details.chmod("d/key.txt", 0o444)
+    expect run_lesson(one_seed_twice, "--out d")
+      == CommandResult { exit_code: 1, stderr: "ants: \"d/key.txt\": access is denied\n" }
+  })
+}
