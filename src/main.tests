@@ -743,3 +743,35 @@ test "old sheets are named after the other warnings, and only if the run succeed
       == CommandResult { exit_code: 1, stderr: "ants: \"d/key.txt\": access is denied\n" }
   })
 }
+
+// 0 stands for no number, and 13 is past the last that a lesson can have.
+type SheetNumber = Int where 0 <= it <= 13
+
+data Planted { number: SheetNumber, is_key: Bool }
+
+fn Planted.name(self) -> Text {
+  "{if @is_key { "key" } else { "puzzle" }}{if @number == 0 { "" } else { "-{@number}" }}.svg"
+}
+
+type PuzzleCount = Int where 0 <= it <= 12  // 0 stands for a single puzzle, with no lesson.
+
+test "every sheet that a save leaves old is named" (planted: List<Planted>, puzzles: PuzzleCount)
+    with scenarios {
+  with_tool(() => {
+    for sheet in planted { write_file("d/{sheet.name()}", "old") }
+    result = if puzzles == 0 {
+      run_command("--ants 2 --length 3 --out d")
+    } else {
+      run_lesson(old_lesson.repeat(puzzles), "--out d")
+    }
+
+    var left = planted
+      .filter(sheet => sheet.number <= 12 and read_file("d/{sheet.name()}") == "old")
+      .sorted_by(sheet => (sheet.number, sheet.is_key))
+      .map(sheet => sheet.name())
+    left.dedup()
+    expect result.exit_code == 0
+    expect result.stderr == if left.is_empty() { "" } else { still_there(left.join(", ")) }
+    expect planted.all(sheet => io.exists("d/{sheet.name()}"))
+  })
+}
