@@ -81,4 +81,6 @@ keeps both as they are, and I get a warning.
   that are named `.ants-…~`, unless the disk has no locks.
 - `--out` leaves other files alone, even the last sheets of an earlier, longer lesson. It refuses, with
   exit code 2, to save over the lesson's own file.
+- After a good save, one last warning names the old sheets: any of puzzle.svg, key.svg, puzzle-1.svg,
+  key-1.svg and so on to key-12.svg that's there and that this run didn't save, in that order.
 - Runs that save to the same folder take turns, unless its disk has no locks.

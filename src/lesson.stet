@@ -8,7 +8,7 @@ import ./page { Handouts }
 import ./puzzle { Puzzle }
 import ./walk { Walk }
 
-const max_puzzles = 12
+pub const max_puzzles = 12
 const max_questions = 10
 
 // This makes the choices in a puzzle that has no seed. Changing it would change lessons that have

@@ -77,18 +77,34 @@ fn keys_text(handouts: [Handouts]) -> Text {
   handouts.map(sheets => sheets.key.to_text()).join("\n\n")
 }
 
+// Only a lesson's sheets have numbers.
+fn svg_name(sheet: Str, number: Int?) -> Text {
+  if number is some(n) { "{sheet}-{n}.svg" } else { "{sheet}.svg" }
+}
+
 // Returns the name and the contents of each file to save.
 fn files_for(handouts: [Handouts], is_lesson: Bool) -> List<(Text, Text)> {
   var files = List<(Text, Text)>()
   for index, sheets in handouts {
-    number = if is_lesson { "-{index + 1}" } else { "" }
-    files.push(("puzzle{number}.svg", to_svg(sheets.puzzle)))
-    files.push(("key{number}.svg", to_svg(sheets.key)))
+    number: Int? = if is_lesson { index + 1 } else { none }
+    files.push((svg_name("puzzle", number), to_svg(sheets.puzzle)))
+    files.push((svg_name("key", number), to_svg(sheets.key)))
   }
 
   files.push(("puzzle.txt", puzzles_text(handouts)))
   files.push(("key.txt", keys_text(handouts)))
   files
+}
+
+// Returns those of these names that some run could have given an SVG, in the order of a lesson.
+fn sheets_among(names: [Text]) -> List<Text> {
+  var sheets: List<Text> = [svg_name("puzzle", none), svg_name("key", none)]
+  for number in 1..=lesson.max_puzzles {
+    sheets.push(svg_name("puzzle", number))
+    sheets.push(svg_name("key", number))
+  }
+
+  sheets.filter(sheet => names.has(sheet))
 }
 
 fn would_replace(files: [(Text, Text)], folder: io.Folder, path: Path) -> Bool {
@@ -98,7 +114,7 @@ fn would_replace(files: [(Text, Text)], folder: io.Folder, path: Path) -> Bool {
 
 fn main() -> u8 {
   options = cli.read<Options>("ants") catch e { return cli.report(e) }
-  (handouts, warnings) = if options.lesson is some(file) {
+  var (handouts, warnings) = if options.lesson is some(file) {
     make_lesson(file) catch e {
       return match e {
         BadLine(bad) => io.report(2, "ants: line {bad.number}: {system.unquoted_line(bad.problem)}")
@@ -117,7 +133,10 @@ fn main() -> u8 {
         return io.report(2, "ants: --out would save over the lesson's own file")
       }
 
-      saving.save(files, folder)
+      left = sheets_among(saving.save(files, folder))
+      if not left.is_empty() {
+        warnings.push("old sheets are still in the folder: {left.join(", ")}")
+      }
     } catch e {
       return match e {
         io.Error(reason) => io.report(1, "ants: {reason}")

@@ -13,7 +13,8 @@ pub data Mixed { cause: io.Error }
 data Change { name: Text, before: io.Stat?, draft: Text, backup: Text }
 
 // Any failure but `Mixed` leaves every sheet as it was. `files` has each one's name and contents.
-pub fn save(files: [(Text, Text)], folder: io.Folder) {
+// Returns the names of the folder's other files.
+pub fn save(files: [(Text, Text)], folder: io.Folder) -> List<Text> {
   // Runs take turns, or one's puzzle could get the other's key.
   lock: io.Lock? = folder.lock() catch io.Error { reason: :unsupported, .. } { none }
   names = folder.list_names()
@@ -22,6 +23,8 @@ pub fn save(files: [(Text, Text)], folder: io.Folder) {
 
   // Earlier runs that couldn't clean up left these. But without a lock, a run may be using them.
   if lock is not none { discard(folder, names.filter(name => is_hidden_name(name))) }
+
+  names.filter(name => not is_hidden_name(name) and not files.any(((saved, _)) => saved == name))
 }
 
 // Ctrl-C only ends the program once `work` is done, however often it's pressed. If `work` fails,
