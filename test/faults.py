@@ -1,5 +1,6 @@
 #!/usr/bin/env python3
 """Has strace fail or interrupt a real save at each of its calls that can change the folder."""
+import contextlib
 import itertools
 import os
 import re
@@ -7,6 +8,7 @@ import shutil
 import signal
 import subprocess
 import sys
+import time
 from pathlib import Path
 
 if subprocess.run("strace -o /dev/null true", shell=True).returncode != 0:
@@ -53,6 +55,19 @@ for fault in ("error=EIO", "error=EIO:signal=INT"):
     for result in saves_with("/^rename", fault, "+"):
         assert result.returncode == 1
         assert ("may be mixed" in result.stderr) == (files("d", "[!.]*") != old)
+
+# Nor does a Ctrl-C that comes just after the save has given up, while it's held up in unlocking the folder.
+shutil.copytree("old", "mixed")
+Path("trace").write_text("")
+faults = "-e inject=/^rename:error=EIO:when=2+ -e inject=flock:delay_enter=1000000:when=2".split()
+run = subprocess.Popen(["strace", "-f", "-o", "trace", *faults, os.environ["PROGRAM"], "--out", "mixed"],
+                       stderr=subprocess.PIPE, text=True)
+while not (unlock := re.search(r"(?m)^(\d+) +flock\(\d+, LOCK_UN", Path("trace").read_text())):
+    assert run.poll() is None
+    time.sleep(0.01)
+with contextlib.suppress(ProcessLookupError):
+    os.kill(int(unlock[1]), signal.SIGINT)
+assert "may be mixed" in run.communicate()[1]
 
 # A save can do without links, and without removing its hidden files.
 for call in ("/^link", "/^unlink"):
