@@ -10,7 +10,7 @@ import ./page { Handouts }
 import ./page_svg { to_svg }
 import ./placing { Plan }
 import ./puzzle { Kind, Puzzle }
-import ./saving { Mixed }
+import ./saving
 import ./scene { AntCount, Length, Track }
 
 // Makes a puzzle about ants that turn back whenever they meet.
@@ -138,10 +138,7 @@ fn main() -> u8 {
         warnings.push("old sheets are still in the folder: {left.join(", ")}")
       }
     } catch e {
-      return match e {
-        io.Error(reason) => io.report(1, "ants: {reason}")
-        Mixed(mixed) => io.report(1, "ants: {mixed.cause}, and old and new sheets may be mixed")
-      }
+      return io.report(1, "ants: {e}")
     }
   }
 

@@ -6,14 +6,11 @@ import io
 import sockets
 import tasks
 
-// The save failed, and so did putting the old sheets back.
-pub data Mixed { cause: io.Error }
-
 // `before` is what had the sheet's name. `draft` and `backup` are the two hidden names.
 data Change { name: Text, before: io.Stat?, draft: Text, backup: Text }
 
-// Any failure but `Mixed` leaves every sheet as it was. `files` has each one's name and contents.
-// Returns the names of the folder's other files.
+// `files` has each sheet's name and contents. A failure leaves every sheet as it was, or else this
+// says that they may be mixed. Returns the names of the folder's other files.
 pub fn save(files: [(Text, Text)], folder: io.Folder) -> List<Text> {
   // Runs take turns, or one's puzzle could get the other's key.
   lock: io.Lock? = folder.lock() catch io.Error { reason: :unsupported, .. } { none }
@@ -67,9 +64,13 @@ fn replace_all(files: [(Text, Text)], folder: io.Folder) {
 
     folder.sync()
   } catch cause {
-    // A mixed folder keeps its hidden files, since they're the only copies of some old sheets.
-    if not undo_all(changes[..started], folder) { fail Mixed { cause } }
-    discard(folder, spares)
+    if undo_all(changes[..started], folder) {
+      discard(folder, spares)
+    } else {
+      // This is said here, while Ctrl-C is still put off. The backups stay, as the only copies.
+      io.print_error("ants: a failed save couldn't be undone, so old and new sheets may be mixed")
+    }
+
     fail cause
   }
 
