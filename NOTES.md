@@ -1,10 +1,7 @@
 # Notes
 
 ## Open questions
-- With my own ants and `directions`, the puzzle's first line, like `(twig 60: 5R 12R 26L)`, is the
-  answer. Rule 6 outranks showing it, so it's on the key and not on the puzzle. Without its Rs and Ls it
-  would break rule 10. To get the key for such a sheet later, I have to have kept it, or solve the sheet
-  and type its ants in. Is that fine, or should the sheet carry a code that a lesson can read back?
+None.
 
 ## Rules that must always hold
 1. Meeting times are exact: nothing is rounded, and no meeting is missed or made up.
@@ -83,4 +80,5 @@ keeps both as they are, and I get a warning.
   exit code 2, to save over the lesson's own file.
 - After a good save, one last warning names the old sheets: any of puzzle.svg, key.svg, puzzle-1.svg,
   key-1.svg and so on to key-12.svg that's there and that this run didn't save, in that order.
+- Printing comes after saving. If only the printing fails, the run exits with 1, and the sheets are all new.
 - Runs that save to the same folder take turns, unless its disk has no locks.

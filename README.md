@@ -29,6 +29,10 @@ The line under each title has the options that make that puzzle again. The large
 a second. The exit code is 2 for a wrong option or a bad lesson, and 1 if something couldn't be read or
 written.
 
+A save that fails leaves every sheet as it was, and if the disk won't allow even that, it says that they
+may be mixed. After Ctrl-C they're all old or all new. A kill or a power cut can still mix them. Old sheets
+that a save doesn't replace stay in the folder, and a warning on standard error names them.
+
 An SVG is one tall sheet, whose pictures keep clear of the page breaks on letter paper and A4. A page
 break may still cut through text.
 
@@ -67,6 +71,9 @@ sheet's key, type that as one line of a new lesson, without the parentheses, and
 If you hide the directions of your own ants, that line is the answer, so only the key shows it. Keep
 that key.
 
+If you use a seed or a set of marks twice, one puzzle may show the very directions that another hides. The
+lesson is still made, with a warning for each such pair.
+
 The largest lesson of questions takes about a second. Hiding the directions of 16 of your own ants on
 1,000 cm can take 7 seconds a puzzle, when the first observation comes late.
 
@@ -102,7 +109,7 @@ walked for every choice, and the program stops if another fits. It's proved that
 skipped, and that it misses no choice that fits. That it never has to stop the program is only tested.
 
 ## What's only tested
-The scripts in test/ read the saved sheets, from 2 ants on 3 cm up to the largest puzzles, and
+Most scripts in test/ read the saved sheets, from 2 ants on 3 cm up to the largest puzzles, and
 lessons whose ants are crowded, tie or never meet. They share no code with the program, and walk the ants
 collision by collision in exact fractions.
 
@@ -120,12 +127,15 @@ collision by collision in exact fractions.
 | words.py | A puzzle has its rules and its task and nothing else, and each SVG has its text's words. |
 | seeds.sh | 220 sets of options still make the puzzles that they always have. |
 | lessons.sh | So do 12 puzzles about a lesson's own ants, and the largest lesson of questions runs. |
+| faults.py | A real save isn't mixed without a word when a write, a sync or a rename fails, or Ctrl-C comes during the renames. It needs strace. |
+| append_only.sh | A sheet that can't be replaced leaves the folder as it was. It needs the right to run `chattr +a`. |
 
 The tests in src/ compare the walks, answers and clues with a model that has no collisions. They also
 cover the options, how scenes and observations are chosen, that the observations are few, and that a
 seed's puzzle is always found. For lessons, they cover each error, that a puzzle is the same
 whichever others are around it, that the first line on a sheet makes the same puzzle again, and that it's
-left off a puzzle that hides your own ants' directions. Saving is tested with a full disk, read-only files
-and two runs at once.
+left off a puzzle that hides your own ants' directions. Both warnings are checked on random lessons and
+folders. Saving is tested with a full disk, read-only files, two runs at once, and a failure or Ctrl-C at
+each call to a simulated disk.
 
 Apart from the names, the first lines and the page breaks, nothing checks how the sheets look.
