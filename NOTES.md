@@ -50,12 +50,15 @@ keeps both as they are, and I get a warning.
   counting, and that way needs every observation. A cleverer argument may need fewer. If that way can't
   settle my own ants, `directions` is an error.
 - A sighting is never at a moment when that ant could be meeting another.
+- Sightings come only at whole seconds, so some hoops refuse `directions`, as `hoop 12: 0R 2R 4R 6R 8R 10R`
+  does.
 - Rings in the key's chart may hide each other's numbers, since the list below it has them all.
 - An SVG is 800 px wide. A picture that would cross 1,050 px starts at 1,180 px instead, at its full size,
   and the text after it follows. Nothing else is moved for a page break.
 - A hoop's key draws and lists one lap, even if a question asks about more.
 - A lesson's words, names, R and L have to be in the case shown, and a comment needs a line of its own.
   A time may have extra zeros, like 17.50. A question may be asked twice.
+- A lone carriage return doesn't end a lesson's line, and a no-break space isn't a space.
 - A lesson's puzzles and keys show the puzzle's first line under `(ants --lesson FILE)`, except on a
   puzzle that hides my own ants' directions. It's tidied: my own ants in order of their marks, no leading
   zeros, no space before the colon, and single spaces elsewhere.
@@ -78,6 +81,8 @@ keeps both as they are, and I get a warning.
   that are named `.ants-…~`, unless the disk has no locks.
 - `--out` leaves other files alone, even the last sheets of an earlier, longer lesson. It refuses, with
   exit code 2, to save over the lesson's own file.
+- A lesson is refused, with exit code 1, if it's reached by a link inside `--out` that leads out of that
+  folder. Its real path works.
 - After a good save, one last warning names the old sheets: any of puzzle.svg, key.svg, puzzle-1.svg,
   key-1.svg and so on to key-12.svg that's there and that this run didn't save, in that order.
 - Printing comes after saving. If only the printing fails, the run exits with 1, and the sheets are all new.

@@ -68,6 +68,8 @@ saves nothing, and the message names its first bad line.
 
 Each puzzle and key shows the puzzle's first line, tidied, like `(twig 100: 20R 50L 70L)`. To get an old
 sheet's key, type that as one line of a new lesson, without the parentheses, and add the same questions.
+If it had the usual questions, type its first line alone. A hoop's "Who is on Dot's starting mark" can't be
+typed.
 If you hide the directions of your own ants, that line is the answer, so only the key shows it. Keep
 that key.
 
