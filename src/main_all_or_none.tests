@@ -7,51 +7,69 @@ import server/scenarios {
 }
 import ./main { files_in, run_lesson, two_puzzles, with_tool }
 
-const sheet_names = ["puzzle.svg", "puzzle.txt", "key.svg", "key.txt"]
+// A save that replaces another's sheets, with the options of each. The longer lesson also has two
+// sheets that the folder lacks.
+table Resave    | old_options: Str     | new_options: Str {
+  puzzle        | "--seed 1"           | "--seed 2"
+  lesson        | "--lesson pair.txt"  | "--lesson other_pair.txt"
+  longer_lesson | "--lesson short.txt" | "--lesson long.txt"
+}
 
-fn sheets_in(folder: Str) -> List<Text?> { sheet_names.map(name => read_file("{folder}/{name}")) }
+// Saves the old sheets in "week", and the new ones in "wanted". Returns the old ones.
+fn Resave.prepare(self) -> List<(Text, Text)> {
+  write_file("pair.txt", "twig 9: 2 ants seed 1\n".repeat(2))
+  write_file("other_pair.txt", two_puzzles)
+  write_file("short.txt", "twig 3: 1R 2L\nmeetings\n")
+  write_file("long.txt", "twig 4: 1R 3L\nmeetings\ntwig 5: 1R 4L\nmeetings\n")
+  expect run_command("{@new_options} --out wanted").exit_code == 0
+  expect run_command("{@old_options} --out week").exit_code == 0
+  files_in("week")
+}
 
-// Saves a new puzzle over an old one, after `hinder` has run. Returns whether that worked.
-fn replace_all_or_none(hinder: fn()) -> Bool {
-  _ = run_command("--seed 2 --out wanted")
-  _ = run_command("--seed 1 --out week")
-  before = sheets_in("week")
+fn Resave.command(self) -> Text { "{@new_options} --out week" }
+
+// Saves after `hinder` has run, and returns whether that worked. Either way, the folder has to be
+// left with one whole set of sheets, and nothing else.
+fn Resave.works_despite(self, hinder: fn()) -> Bool {
+  before = @prepare()
   hinder()
 
-  is_saved = run_command("--seed 2 --out week").exit_code == 0
-  expect sheets_in("week") == if is_saved { sheets_in("wanted") } else { before }
-  expect io.list_names("week").size == sheet_names.size
+  result = run_command(@command())
+  is_saved = result.exit_code == 0
+  expect is_saved or (result.exit_code == 1 and result.stdout == "")
+  expect files_in("week") == if is_saved { files_in("wanted") } else { before }
   is_saved
 }
 
 test "wherever the disk fills up, a run replaces all of the sheets or none" with scenarios {
   with_tool(() => {
     room = 1000 * each(0..42)
-    is_saved = replace_all_or_none(() => main_host().edit_disk(disk => { disk.free_bytes = room }))
+    is_saved = Resave.puzzle.works_despite(() => {
+      main_host().edit_disk(disk => { disk.free_bytes = room })
+    })
+
     if room >= 40_000 { expect is_saved }  // The new sheets take less than that.
   })
 }
 
 test "if any sheet is read-only, none is replaced" with scenarios {
   with_tool(() => {
-    name = each(sheet_names)
-    expect not replace_all_or_none(() => file_details.chmod("week/{name}", 0o444))
+    name = each("puzzle.svg", "puzzle.txt", "key.svg", "key.txt")
+    expect not Resave.puzzle.works_despite(() => file_details.chmod("week/{name}", 0o444))
   })
 }
 
 test "if any of a lesson's files is read-only, none is replaced" with scenarios {
   with_tool(() => {
-    _ = run_lesson("twig 9: 2 ants seed 1\n".repeat(2), "--out week")
-    before = files_in("week")
-    file_details.chmod("week/{before[each(0..6)].0}", 0o444)
-    result = run_lesson(two_puzzles, "--out week")
-    expect result.exit_code == 1 and result.stdout == "" and files_in("week") == before
+    expect not Resave.lesson.works_despite(() => {
+      file_details.chmod("week/{io.list_names("week")[each(0..6)]}", 0o444)
+    })
   })
 }
 
 test "a key that can't be saved leaves the old puzzle with its key" with scenarios {
   with_tool(() => {
-    expect not replace_all_or_none(() => {
+    expect not Resave.puzzle.works_despite(() => {
       main_host().edit_disk(disk => { disk.max_file_size = 17_000 })  // Only key.svg is larger.
     })
   })
@@ -59,7 +77,7 @@ test "a key that can't be saved leaves the old puzzle with its key" with scenari
 
 test "a disk that fails only when key.txt is synced leaves the old sheets" with scenarios {
   with_tool(() => {
-    expect not replace_all_or_none(() => main_host().set_disk_fault(:error_after(4)))
+    expect not Resave.puzzle.works_despite(() => main_host().set_disk_fault(:error_after(4)))
   })
 }
 
@@ -71,20 +89,8 @@ test "sheets are replaced on a disk that can't link, sync a folder or keep modes
       disk.fixed_mode = 0o777
     })
 
-    expect replace_all_or_none(() => {})
+    expect Resave.puzzle.works_despite(() => {})
   })
-}
-
-const old_lesson = "twig 3: 1R 2L\nmeetings\n"
-const new_lesson = "twig 4: 1R 3L\nmeetings\ntwig 5: 1R 4L\nmeetings\n"
-
-// Saves `new_lesson` in "wanted", and `old_lesson` in "week", which then lacks two of the new
-// names.
-fn prepare_lessons() {
-  write_file("old.txt", old_lesson)
-  write_file("new.txt", new_lesson)
-  expect run_command("--lesson new.txt --out wanted").exit_code == 0
-  expect run_command("--lesson old.txt --out week").exit_code == 0
 }
 
 fn visible_files_in(folder: Path) -> List<(Text, Text)> {
@@ -95,14 +101,14 @@ const most_calls = 260
 
 // Saves one lesson over another. After `calls` of its calls to the disk, the next `failures` fail.
 fn save_with_failures(calls: Size, failures: Size, has_links: Bool) {
-  prepare_lessons()
-  before = files_in("week")
+  resave = Resave.longer_lesson
+  before = resave.prepare()
   main_host().edit_disk(disk => {
     disk.supports_links = has_links
     disk.failing_calls = [calls] + List.filled(failures - 1, 0)
   })
 
-  result = run_command("--lesson new.txt --out week")
+  result = run_command(resave.command())
   unused = main_host().edit_disk(disk => replace(edit disk.failing_calls, []))
   if calls == most_calls { expect unused.size == failures }  // So no call was left out.
 
@@ -121,7 +127,7 @@ fn save_with_failures(calls: Size, failures: Size, has_links: Bool) {
   }
 
   // Saving again mends the folder, and leaves nothing hidden in it.
-  expect run_command("--lesson new.txt --out week").exit_code == 0
+  expect run_command(resave.command()).exit_code == 0
   expect files_in("week") == files_in("wanted")
 }
 
@@ -140,10 +146,10 @@ test "a disk that goes on failing never mixes the sheets without a word" with sc
 test "wherever Ctrl-C comes, the run ends and the sheets are all old or all new" with scenarios {
   set_time_limit(120s)
   with_tool(() => {
-    prepare_lessons()
-    before = files_in("week")
+    resave = Resave.longer_lesson
+    before = resave.prepare()
     operation = each(1..=most_calls)
-    run = start_command("--lesson new.txt --out week")
+    run = start_command(resave.command())
     (exit_code, sent) =
       sim.pause_at_file_operation(operation, 1m, () => run.wait_for_exit(2m), _ => run.signal(:int))
     if operation == most_calls { expect sent is none }  // So no operation was left out.
