@@ -94,19 +94,25 @@ spec fn is_first_return(scene: Scene, laps: Int) -> Bool {
   is_everyone_home(scene, laps) and every fewer in 1..laps { not is_everyone_home(scene, fewer) }
 }
 
-// Some small plans have no scene without a flaw, so the search has to give up at some point.
-const attempts = 50
-
 pub fn random_fates(edit rng: Rng, plan: Plan) -> Fates {
   claim asks_enough(result.walk, result.questions)
 
+  walk = random_walk(edit rng, plan)
+  Fates(edit rng, walk)
+}
+
+// Some small plans have no scene without a flaw, so the search has to give up at some point.
+const attempts = 50
+
+// Chooses ants whose fates are worth asking about.
+pub fn random_walk(edit rng: Rng, plan: Plan) -> Walk {
   var walk = Walk(random_scene(edit rng, plan))
   for _ in 1..attempts {
     if not is_flawed(walk) { break }
     walk = Walk(random_scene(edit rng, plan))
   }
 
-  Fates(edit rng, walk)
+  walk
 }
 
 // A tie costs a twig its best questions, and a hoop is dull if one lap brings everyone home.

@@ -1,19 +1,13 @@
 // Makes the puzzles that a lesson file describes. Each line is judged in full before the next is
 // looked at, so that a failure names the first bad one.
-import random { Rng }
-import ./fates { Fates, random_fates }
-import ./hidden { Hidden, hide, max_hidden_ants, random_hidden }
-import ./lesson_lines { Ants, BadLine, Line, lines_of }
+import ./fates { Fates }
+import ./hidden { Hidden, max_hidden_ants }
+import ./lesson_lines { BadLine, Line, first_line_for, lines_of }
 import ./page { Handouts }
-import ./puzzle { Puzzle }
-import ./walk { Walk }
+import ./puzzle { Ants, Puzzle }
 
 pub const max_puzzles = 12
 const max_questions = 10
-
-// This makes the choices in a puzzle that has no seed. Changing it would change lessons that have
-// been handed out.
-const own_seed = 0
 
 // `ants` is what the puzzle's first line says.
 pub data Entry { ants: Ants, puzzle: Puzzle }
@@ -41,62 +35,48 @@ pub fn read(file: Str) -> List<Entry> {
 // This is given nothing but the puzzle's own lines, so it can't depend on the rest of the lesson.
 fn read_entry(top: Line, questions: [Line]) -> Entry uses nothing {
   ants = top.ants()
-  if questions.first() is some(line) and line.hides_directions() {
-    hidden = hidden_puzzle(ants, line)
-    if questions.get(1) is some(extra) {
-      if not extra.hides_directions() { _ = extra.request(ants.count()) }  // It may be a typo.
-      fail extra.bad(stands_alone)
-    }
-
-    return Entry { ants, puzzle: :directions(hidden) }
+  puzzle: Puzzle = match questions {
+    [] => :fates(ants.usual_fates())
+    [line, ..] if line.hides_directions() =>
+      :directions(read_directions(ants, line, questions[1..]))
+    else => :fates(read_questions(ants, questions))
   }
 
-  usual = usual_fates(ants)
-  fates = if questions.is_empty() { usual } else { chosen_fates(usual.walk, questions) }
-  Entry { ants, puzzle: :fates(fates) }
+  Entry { ants, puzzle }
 }
 
 const stands_alone = "`directions` has to be its puzzle's only question"
 
-fn hidden_puzzle(ants: Ants, line: Line) -> Hidden {
+// `line` says `directions`, and `later` has any of the puzzle's lines that follow it.
+fn read_directions(ants: Ants, line: Line, later: [Line]) -> Hidden {
   if ants.count() > max_hidden_ants {
     fail line.bad("`directions` takes at most {max_hidden_ants} ants")
   }
 
-  var rng = rng_for(ants)
-  match ants {
-    :seeded(plan, _) => random_hidden(edit rng, plan)
-    :own(scene) => hide(edit rng, Walk(scene)) else fail line.bad(
-      "following observations back and counting can't settle these ants' directions"
-    )
+  hidden = ants.hidden_directions() else fail line.bad(
+    "following observations back and counting can't settle these ants' directions"
+  )
+  if later.first() is some(extra) {
+    if not extra.hides_directions() { _ = extra.request(ants.count()) }  // It may be a typo.
+    fail extra.bad(stands_alone)
   }
+
+  hidden
 }
 
-fn usual_fates(ants: Ants) -> Fates {
-  var rng = rng_for(ants)
-  match ants {
-    :seeded(plan, _) => random_fates(edit rng, plan)
-    :own(scene) => Fates(edit rng, Walk(scene))
-  }
-}
-
-fn rng_for(ants: Ants) -> Rng {
-  random.new(if ants is :seeded(_, seed) { seed } else { own_seed })
-}
-
-fn chosen_fates(walk: Walk, questions: [Line]) -> Fates {
-  layout = walk.scene.layout
-  var fates = Fates.without_questions(walk)
+fn read_questions(ants: Ants, questions: [Line]) -> Fates {
+  var fates = ants.fates_without_questions()
+  track = fates.walk.scene.layout.track
   for index, line in questions {
     if line.hides_directions() { fail line.bad(stands_alone) }
-    request = line.request(layout.ant_count())
+    request = line.request(ants.count())
     if index == max_questions {
       fail line.bad("a puzzle has at most {max_questions} questions")
     }
 
     fates.ask(request) catch refusal {
       fail line.bad(match refusal {
-        :wrong_track => "`{line.text}` can't be asked on a {layout.track}"
+        :wrong_track => "`{line.text}` can't be asked on a {track}"
         :tie => "`{line.text}` can't be asked, because it's a tie"
       })
     }
@@ -115,8 +95,8 @@ pub fn handouts(entries: [Entry], file_name: Str) -> List<Handouts> {
 
     // My own ants' line says which way each faces, so if that's the question, only the key has it.
     is_answer = ants is :own(_) and puzzle is :directions(_)
-    if not is_answer { sheets.puzzle.first_line = ants.to_line() }
-    sheets.key.first_line = ants.to_line()
+    if not is_answer { sheets.puzzle.first_line = first_line_for(ants) }
+    sheets.key.first_line = first_line_for(ants)
     sheets
   })
 }

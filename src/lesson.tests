@@ -1,3 +1,4 @@
+import random
 import ./samples { Sketch, scene_of }
 import ./scene { Scene }
 
@@ -12,6 +13,11 @@ const form = "a puzzle starts like `twig 100: 20R 50L` or `hoop 60: 7 ants seed 
 test "blank lines, comments, extra spaces and Windows line ends are ignored" {
   expect read("\u{feff}# twig 9\r\n\r\n \t\n  # more\n  hoop  60 :7   ants\tseed 3 \r\n")
     == read("hoop 60: 7 ants seed 3")
+}
+
+test "a lone carriage return doesn't end a line, and a no-break space isn't a space" {
+  expect problem_in("# warm-up\rtwig 9: 1R 4L") == "1: the lesson has no puzzles"
+  expect problem_in("twig\u{a0}9: 1R 4L") == "1: {form}"
 }
 
 test "a lesson has from 1 to 12 puzzles" {
@@ -108,6 +114,18 @@ test "a hoop can be asked about meetings and home" {
 test "a seed gives the same ants with my questions as with the usual ones" {
   top = "{each("twig", "hoop")} 9: 4 ants seed {each(0..20)}"
   expect scene_in("{top}\nmeetings") == scene_in(top)
+}
+
+test "a seed's ants are drawn again for my questions, but not for hidden directions" {
+  top = "twig 9: 4 ants seed 0"
+  expect answers("{top}/first/last/where Ada 0.5/{top}/directions")
+    == "1.1 Ada, after 3 s./1.2 Cleo, after 8 s./1.3 At 2.5 cm./2.1 Ada R, Bo R, Cleo L, Dot R."
+}
+
+test "a first line alone gets the usual questions, even those that can't be typed" {
+  expect answers("hoop 60: 7 ants seed 3") == "1.1 24./1.2 At 40 cm./1.3 Gus./1.4 After 420 s."
+  expect answers("twig 10: 3R 7L") == "1.1 The left end, after 7 s./1.2 1./1.3 1."
+  expect answers("hoop 12: 0L 4L 8L") == "1.1 0./1.2 At 4 cm./1.3 Cleo./1.4 After 12 s."
 }
 
 test "only the tied one of first and last is refused" {
@@ -209,9 +227,10 @@ test "directions takes at most 16 ants" {
   expect problem_in("twig 30: {ants}/directions") == "2: `directions` takes at most 16 ants"
 }
 
-// Every sighting of these ants could be on either of two lines.
+// Every sighting of these ants, at a whole second, could be on either of two lines.
 test "directions that the deduction can't settle are refused, before any later line" {
-  expect problem_in("hoop 4: 0R 2R/directions{each("", "/meetings")}")
+  top = each("hoop 4: 0R 2R", "hoop 12: 0R 2R 4R 6R 8R 10R")
+  expect problem_in("{top}/directions{each("", "/meetings")}")
     == "2: following observations back and counting can't settle these ants' directions"
 }
 

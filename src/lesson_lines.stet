@@ -3,6 +3,7 @@ import ./cast
 import ./fates { Request }
 import ./frame { ticks_per_second }
 import ./placing { Plan }
+import ./puzzle { Ants }
 import ./scene { AntCount, Heading, Length, Scene, Start, Track, first_mark, max_ants }
 
 // `number` counts from 1, and includes the lines that are ignored.
@@ -27,18 +28,9 @@ pub fn lines_of(file: Str) -> List<Line> {
 
 pub fn Line.starts_puzzle(self) -> Bool { Track.all.any(track => @text.starts_with(track.name)) }
 
-pub type Ants = own(Scene) | seeded(Plan, seed: Size)
-
-pub fn Ants.count(self) -> AntCount {
-  match self {
-    :own(scene) => scene.layout.ant_count()
-    :seeded(plan, _) => plan.ants
-  }
-}
-
 // Returns the tidy form of the line that starts a puzzle with these ants.
-pub fn Ants.to_line(self) -> Text {
-  match self {
+pub fn first_line_for(ants: Ants) -> Text {
+  match ants {
     :own(Scene { layout, headings }) => {
       starts = List.filled_by(headings.size, ant => "{layout.marks[ant]}{headings[ant].letter}")
       "{layout.track} {layout.length}: {starts.join(" ")}"

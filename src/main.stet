@@ -9,7 +9,7 @@ import ./lesson_lines { BadLine }
 import ./page { Handouts }
 import ./page_svg { to_svg }
 import ./placing { Plan }
-import ./puzzle { Kind, Puzzle }
+import ./puzzle { Ants, Kind, Puzzle }
 import ./saving
 import ./scene { AntCount, Length, Track }
 
@@ -58,7 +58,13 @@ fn make_puzzle(options: Options) -> Handouts {
   seed = options.seed else Random.below(fresh_seeds)
   recipe =
     "ants --ask {kind} --on {plan.track} --ants {plan.ants} --length {plan.length} --seed {seed}"
-  Puzzle.from_seed(kind, plan, seed).handouts(recipe)
+  ants = Ants.seeded(plan, seed)
+  puzzle: Puzzle = match kind {
+    :fates => :fates(ants.usual_fates())
+    :directions => :directions(ants.hidden_directions() else panic("a seed always gives a puzzle"))
+  }
+
+  puzzle.handouts(recipe)
 }
 
 // Also returns the warnings about the lesson.
