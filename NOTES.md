@@ -77,7 +77,7 @@ keeps both as they are, and I get a warning.
   message says "may be mixed", and they stay in the folder as `.ants-NUMBER-old-NAME~`.
 - Ctrl-C during a save lets it finish, and then ends the run, with nothing printed. If that save fails, it's
   reported as usual. A run that's still waiting for its turn ends at once.
-- A kill or a power cut can mix the sheets, and leave such hidden files. The next good save removes all
+- A kill or a power cut can mix the sheets, and leave such temporary files. The next good save removes all
   that are named `.ants-…~`, unless the disk has no locks.
 - `--out` leaves other files alone, even the last sheets of an earlier, longer lesson. It refuses, with
   exit code 2, to save over the lesson's own file.

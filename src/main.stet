@@ -6,11 +6,10 @@ import system
 import ./hidden { max_hidden_ants }
 import ./lesson
 import ./lesson_lines { BadLine }
-import ./page { Handouts }
-import ./page_svg { to_svg }
+import ./page { Handouts, keys_text, puzzles_text }
 import ./placing { Plan }
 import ./puzzle { Ants, Kind, Puzzle }
-import ./saving
+import ./saving { WouldReplaceLesson }
 import ./scene { AntCount, Length, Track }
 
 // Makes a puzzle about ants that turn back whenever they meet.
@@ -75,81 +74,33 @@ fn make_lesson(file: cli.File) -> (List<Handouts>, List<Text>) {
   (lesson.handouts(entries, printf.replace_control_chars(name)), lesson.warnings(entries))
 }
 
-fn puzzles_text(handouts: [Handouts]) -> Text {
-  handouts.map(sheets => sheets.puzzle.to_text()).join("\n\n")
-}
-
-fn keys_text(handouts: [Handouts]) -> Text {
-  handouts.map(sheets => sheets.key.to_text()).join("\n\n")
-}
-
-// Only a lesson's sheets have numbers.
-fn svg_name(sheet: Str, number: Int?) -> Text {
-  if number is some(n) { "{sheet}-{n}.svg" } else { "{sheet}.svg" }
-}
-
-// Returns the name and the contents of each file to save.
-fn files_for(handouts: [Handouts], is_lesson: Bool) -> List<(Text, Text)> {
-  var files = List<(Text, Text)>()
-  for index, sheets in handouts {
-    number: Int? = if is_lesson { index + 1 } else { none }
-    files.push((svg_name("puzzle", number), to_svg(sheets.puzzle)))
-    files.push((svg_name("key", number), to_svg(sheets.key)))
-  }
-
-  files.push(("puzzle.txt", puzzles_text(handouts)))
-  files.push(("key.txt", keys_text(handouts)))
-  files
-}
-
-// Returns those of these names that some run could have given an SVG, in the order of a lesson.
-fn sheets_among(names: [Text]) -> List<Text> {
-  var sheets: List<Text> = [svg_name("puzzle", none), svg_name("key", none)]
-  for number in 1..=lesson.max_puzzles {
-    sheets.push(svg_name("puzzle", number))
-    sheets.push(svg_name("key", number))
-  }
-
-  sheets.filter(sheet => names.has(sheet))
-}
-
-fn would_replace(files: [(Text, Text)], folder: io.Folder, path: Path) -> Bool {
-  kept = io.stat(path) else return false
-  files.any(((name, _)) => folder.stat(name) is some(found) and found.is_same_file(kept))
-}
-
-fn main() -> u8 {
-  options = cli.read<Options>("ants") catch e { return cli.report(e) }
+// Returns the text to print, and the warnings. Any sheets have been saved by then.
+fn make_and_save(options: Options) -> (Text, List<Text>) {
   var (handouts, warnings) = if options.lesson is some(file) {
-    make_lesson(file) catch e {
-      return match e {
-        BadLine(bad) => io.report(2, "ants: line {bad.number}: {system.unquoted_line(bad.problem)}")
-        io.Error(reason) => io.report(1, "ants: {reason}")
-      }
-    }
+    make_lesson(file)
   } else {
     ([make_puzzle(options)], [])
   }
 
   if options.out is some(out) {
-    files = files_for(handouts, is_lesson: options.lesson is not none)
-    {
-      folder = io.Folder.open_or_create(out.path())
-      if options.lesson is some(file) and would_replace(files, folder, file.path()) {
-        return io.report(2, "ants: --out would save over the lesson's own file")
-      }
-
-      left = sheets_among(saving.save(files, folder))
-      if not left.is_empty() {
-        warnings.push("old sheets are still in the folder: {left.join(", ")}")
-      }
-    } catch e {
-      return io.report(1, "ants: {e}")
-    }
+    warnings.append(saving.save(handouts, out.path(), lesson_file: options.lesson?.path()))
   }
 
   var text = if options.answers { lesson.marking_list(handouts) } else { puzzles_text(handouts) }
   if options.key { text.add("\n\n{keys_text(handouts)}") }
+  (text, warnings)
+}
+
+fn main() -> u8 {
+  options = cli.read<Options>("ants") catch e { return cli.report(e) }
+  (text, warnings) = make_and_save(options) catch e {
+    return match e {
+      BadLine(bad) => io.report(2, "ants: line {bad.number}: {system.unquoted_line(bad.problem)}")
+      WouldReplaceLesson(_) => io.report(2, "ants: --out would save over the lesson's own file")
+      io.Error(reason) => io.report(1, "ants: {reason}")
+    }
+  }
+
   io.write_stdout(text) catch e { return io.report(1, "ants: the output is incomplete: {e}") }
 
   // These come last, so that a run that fails has none.

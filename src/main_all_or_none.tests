@@ -126,7 +126,7 @@ fn save_with_failures(calls: Size, failures: Size, has_links: Bool) {
     }
   }
 
-  // Saving again mends the folder, and leaves nothing hidden in it.
+  // Saving again mends the folder, and leaves no temporary file in it.
   expect run_command(resave.command()).exit_code == 0
   expect files_in("week") == files_in("wanted")
 }

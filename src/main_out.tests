@@ -61,7 +61,11 @@ test "a lesson isn't saved over its own file" with scenarios {
     name = each("puzzle.txt", "key.txt", "key-2.svg")
     write_file("week/{name}", two_puzzles)
     result = run_command("--lesson week/{name} --out ./week/")
-    expect result.exit_code == 2 and result.stdout == ""
+    expect result == CommandResult {
+      exit_code: 2,
+      stderr: "ants: --out would save over the lesson's own file\n",
+    }
+
     expect files_in("week") == [("{name}", "{two_puzzles}")]
   })
 }

@@ -21,6 +21,14 @@ pub data Page { title: Text, recipe: Text, first_line: Text? = none, blocks: Lis
 // `answers` has the bare answer to each question, for marking.
 pub data Handouts { puzzle: Page, key: Page, answers: List<Text> }
 
+pub fn puzzles_text(handouts: [Handouts]) -> Text {
+  handouts.map(sheets => sheets.puzzle.to_text()).join("\n\n")
+}
+
+pub fn keys_text(handouts: [Handouts]) -> Text {
+  handouts.map(sheets => sheets.key.to_text()).join("\n\n")
+}
+
 const width = 78
 
 pub fn Page.to_text(self) -> Text {

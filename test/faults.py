@@ -69,7 +69,7 @@ with contextlib.suppress(ProcessLookupError):
     os.kill(int(unlock[1]), signal.SIGINT)
 assert "may be mixed" in run.communicate()[1]
 
-# A save can do without links, and without removing its hidden files.
+# A save can do without links, and without removing its temporary files.
 for call in ("/^link", "/^unlink"):
     for result in saves_with(call, "error=EPERM", "+"):
         assert result.returncode == 0 and result.stderr == "" and files("d", "[!.]*") == new

@@ -31,3 +31,12 @@ code=0
 test "$code" = 1
 "$PROGRAM" --out linked 2>&1 | cmp - err
 test "$(ls linked)" = key.txt
+
+# A lesson is refused if it's reached by a link that leads out of --out, but its real path works.
+mkdir spring
+ln -s .. spring/lessons
+code=0
+"$PROGRAM" --lesson spring/lessons/lesson.txt --out spring 2> err || code=$?
+test "$code" = 1
+grep -q 'access is denied' err
+"$PROGRAM" --lesson lesson.txt --out spring > printed
