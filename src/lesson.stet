@@ -3,7 +3,7 @@
 import ./fates { Fates }
 import ./hidden { Hidden, max_hidden_ants }
 import ./lesson_lines { BadLine, Line, first_line_for, lines_of }
-import ./page { Handouts }
+import ./sheet { Handouts }
 import ./puzzle { Ants, Puzzle }
 
 pub const max_puzzles = 12

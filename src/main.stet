@@ -6,7 +6,7 @@ import system
 import ./hidden { max_hidden_ants }
 import ./lesson
 import ./lesson_lines { BadLine }
-import ./page { Handouts, keys_text, puzzles_text }
+import ./sheet { Handouts, keys_text, puzzles_text }
 import ./placing { Plan }
 import ./puzzle { Ants, Kind, Puzzle }
 import ./saving { WouldReplaceLesson }

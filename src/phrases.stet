@@ -1,4 +1,4 @@
-// Small pieces of English that all the pages share.
+// Small pieces of English that all the sheets share.
 import ./cast
 import ./scene { Heading, Track }
 

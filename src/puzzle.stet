@@ -2,10 +2,10 @@
 // here, so a seed makes the same puzzle in each.
 import random { Rng }
 import ./fates { Fates, random_fates, random_walk }
-import ./fates_pages
+import ./fates_sheets
 import ./hidden { Hidden, hide, random_hidden }
-import ./hidden_pages
-import ./page { Handouts }
+import ./hidden_sheets
+import ./sheet { Handouts }
 import ./placing { Plan }
 import ./scene { AntCount, Scene }
 import ./walk { Walk }
@@ -61,7 +61,7 @@ pub fn Ants.hidden_directions(self) -> Hidden? {
 
 pub fn Puzzle.handouts(self, recipe: Str) -> Handouts {
   match self {
-    :fates(fates) => fates_pages.handouts(fates, recipe)
-    :directions(hidden) => hidden_pages.handouts(hidden, recipe)
+    :fates(fates) => fates_sheets.handouts(fates, recipe)
+    :directions(hidden) => hidden_sheets.handouts(hidden, recipe)
   }
 }

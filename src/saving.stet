@@ -1,8 +1,8 @@
 // The job of --out: saves a run's sheets in a folder, and warns about the old ones that stay there.
 import io
 import ./lesson { max_puzzles }
-import ./page { Handouts, keys_text, puzzles_text }
-import ./page_svg { to_svg }
+import ./sheet { Handouts, keys_text, puzzles_text }
+import ./sheet_svg { to_svg }
 import ./replacing { File, discard_leftovers, replace_all }
 
 pub data WouldReplaceLesson {}

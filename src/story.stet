@@ -1,6 +1,6 @@
 // The words that both kinds of puzzle use: the rules, the trick and the list of meetings.
 import ./cast
-import ./page { Block }
+import ./sheet { Block }
 import ./phrases { centimeters, seconds }
 import ./scene { Layout, Track }
 import ./walk { Walk }

@@ -16,7 +16,7 @@ test "each kind of block is printed" {
     :remark("It has to be."),
     :columns(["a", "b"]),
   ]
-  expect Page { title: "Title", recipe: "ants", blocks }.to_text() == """
+  expect Sheet { title: "Title", recipe: "ants", blocks }.to_text() == """
     Title
     (ants)
 

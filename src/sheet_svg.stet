@@ -1,8 +1,8 @@
-// Draws a page as one SVG, which is as tall as it needs to be.
+// Draws a sheet as one SVG, which is as tall as it needs to be.
 import markup
 import ./drawing { Font, Picture, Point, content_width, faint_ink, label, paper, placed, px }
 import ./lineup_picture
-import ./page { Block, Page, wrap }
+import ./sheet { Block, Sheet, wrap }
 import ./paths_picture
 
 const margin = 50.0
@@ -18,13 +18,13 @@ const small_line_length = 105  // for a row of marks in small print
 // The stretches of an SVG that are printed in one piece, on letter paper and on A4.
 const printed_pages = [(0.0, 1050.0), (1180.0, 2100.0)]
 
-pub fn to_svg(page: Page) -> Text {
+pub fn to_svg(sheet: Sheet) -> Text {
   var parts: List<Html> = [
-    label(Point { x: margin, y: 66.0 }, page.title, Font { size: 28.0, is_bold: true }),
-    label(Point { x: margin, y: 88.0 }, page.recipe, small_print),
+    label(Point { x: margin, y: 66.0 }, sheet.title, Font { size: 28.0, is_bold: true }),
+    label(Point { x: margin, y: 88.0 }, sheet.recipe, small_print),
   ]
   var baseline = 88.0
-  if page.first_line is some(line) {
+  if sheet.first_line is some(line) {
     for row in wrap(line, small_line_length) {
       baseline += small_line_height
       parts.push(label(Point { x: margin, y: baseline }, row, small_print))
@@ -32,7 +32,7 @@ pub fn to_svg(page: Page) -> Text {
   }
 
   var top = baseline + 8.0
-  for block in page.blocks {
+  for block in sheet.blocks {
     if block is not :remark(_) { top += 10.0 }
     picture = draw(block)
     if block is :lineup(_, _) | :paths(_, _) { top = clear_of_breaks(top, picture.height) }
@@ -44,7 +44,7 @@ pub fn to_svg(page: Page) -> Text {
   height = px((top + margin).ceil())
   svg: Html = """
     <svg xmlns="http://www.w3.org/2000/svg" width="{width}" height="{height}" viewBox="0 0 {width} {height}" font-family="Helvetica, Arial, sans-serif">
-    <title>{page.title}</title>
+    <title>{sheet.title}</title>
     <rect width="{width}" height="{height}" fill="{paper}"/>
     {parts}</svg>
 

@@ -1,7 +1,7 @@
 // Words a puzzle about the ants' fates, and its key.
 import ./cast { name }
 import ./fates { Fall, Fates, Question }
-import ./page { Block, Handouts, Page }
+import ./sheet { Block, Handouts, Sheet }
 import ./phrases { centimeters, seconds }
 import ./reasons
 import ./scene { Layout }
@@ -32,8 +32,8 @@ pub fn handouts(fates: Fates, recipe: Str) -> Handouts {
 
   title = story.title(layout.track)
   Handouts {
-    puzzle: Page { title, recipe, blocks: puzzle },
-    key: Page { title: "{title}: the key", recipe, blocks: key },
+    puzzle: Sheet { title, recipe, blocks: puzzle },
+    key: Sheet { title: "{title}: the key", recipe, blocks: key },
     answers: fates.questions.map(question => answer(layout, question)),
   }
 }

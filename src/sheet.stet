@@ -15,11 +15,11 @@ pub type Block =
   | paths(Walk, observations: List<Observation>)  // only in a picture
 
 // `recipe` is the command line that made the puzzle. A lesson's file may have changed since, so its
-// pages can also have `first_line`, which starts the same puzzle in any lesson.
-pub data Page { title: Text, recipe: Text, first_line: Text? = none, blocks: List<Block> }
+// sheets can also have `first_line`, which starts the same puzzle in any lesson.
+pub data Sheet { title: Text, recipe: Text, first_line: Text? = none, blocks: List<Block> }
 
 // `answers` has the bare answer to each question, for marking.
-pub data Handouts { puzzle: Page, key: Page, answers: List<Text> }
+pub data Handouts { puzzle: Sheet, key: Sheet, answers: List<Text> }
 
 pub fn puzzles_text(handouts: [Handouts]) -> Text {
   handouts.map(sheets => sheets.puzzle.to_text()).join("\n\n")
@@ -31,7 +31,7 @@ pub fn keys_text(handouts: [Handouts]) -> Text {
 
 const width = 78
 
-pub fn Page.to_text(self) -> Text {
+pub fn Sheet.to_text(self) -> Text {
   var parts: List<Text> = ["{@title}\n({@recipe})"]
   if @first_line is some(line) { parts.extend(wrap("({line})", width)) }
   for block in @blocks {

@@ -3,7 +3,7 @@ import ./cast { name }
 import ./deduction { Clue, Count, deduce, trace_back }
 import ./hidden { Hidden }
 import ./observation { Observation }
-import ./page { Block, Handouts, Page }
+import ./sheet { Block, Handouts, Sheet }
 import ./phrases { centimeters, direction, names, seconds }
 import ./scene { Heading, Layout }
 import ./story
@@ -12,8 +12,8 @@ pub fn handouts(puzzle: Hidden, recipe: Str) -> Handouts {
   layout = puzzle.walk.scene.layout
   title = story.title(layout.track)
   Handouts {
-    puzzle: Page { title, recipe, blocks: puzzle_blocks(layout, puzzle.observations) },
-    key: Page { title: "{title}: the key", recipe, blocks: key_blocks(puzzle) },
+    puzzle: Sheet { title, recipe, blocks: puzzle_blocks(layout, puzzle.observations) },
+    key: Sheet { title: "{title}: the key", recipe, blocks: key_blocks(puzzle) },
     answers: [short_answer(puzzle.walk.scene.headings)],
   }
 }
