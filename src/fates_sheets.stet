@@ -1,13 +1,13 @@
 // Words a puzzle about the ants' fates, and its key.
 import ./cast { name }
 import ./fates { Fall, Fates, Question }
-import ./sheet { Block, Handouts, Sheet }
 import ./phrases { centimeters, seconds }
 import ./reasons
 import ./scene { Layout }
-import ./story
+import ./sheet { Block }
+import ./story { Wording }
 
-pub fn handouts(fates: Fates, recipe: Str) -> Handouts {
+pub fn wording(fates: Fates) -> Wording {
   scene = fates.walk.scene
   layout = scene.layout
   var puzzle: List<Block> = [
@@ -29,13 +29,7 @@ pub fn handouts(fates: Fates, recipe: Str) -> Handouts {
   }
 
   key.extend(story.meeting_list(fates.walk))
-
-  title = story.title(layout.track)
-  Handouts {
-    puzzle: Sheet { title, recipe, blocks: puzzle },
-    key: Sheet { title: "{title}: the key", recipe, blocks: key },
-    answers: fates.questions.map(question => answer(layout, question)),
-  }
+  Wording { puzzle, key, answers: fates.questions.map(question => answer(layout, question)) }
 }
 
 fn ask(layout: Layout, question: Question) -> Text {

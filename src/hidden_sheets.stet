@@ -3,17 +3,15 @@ import ./cast { name }
 import ./deduction { Clue, Count, deduce, trace_back }
 import ./hidden { Hidden }
 import ./observation { Observation }
-import ./sheet { Block, Handouts, Sheet }
 import ./phrases { centimeters, direction, names, seconds }
 import ./scene { Heading, Layout }
-import ./story
+import ./sheet { Block }
+import ./story { Wording }
 
-pub fn handouts(puzzle: Hidden, recipe: Str) -> Handouts {
-  layout = puzzle.walk.scene.layout
-  title = story.title(layout.track)
-  Handouts {
-    puzzle: Sheet { title, recipe, blocks: puzzle_blocks(layout, puzzle.observations) },
-    key: Sheet { title: "{title}: the key", recipe, blocks: key_blocks(puzzle) },
+pub fn wording(puzzle: Hidden) -> Wording {
+  Wording {
+    puzzle: puzzle_blocks(puzzle.walk.scene.layout, puzzle.observations),
+    key: key_blocks(puzzle),
     answers: [short_answer(puzzle.walk.scene.headings)],
   }
 }

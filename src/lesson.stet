@@ -1,9 +1,9 @@
 // Makes the puzzles that a lesson file describes. Each line is judged in full before the next is
 // looked at, so that a failure names the first bad one.
 import ./fates { Fates }
+import ./handouts { Handouts }
 import ./hidden { Hidden, max_hidden_ants }
-import ./lesson_lines { BadLine, Line, first_line_for, lines_of }
-import ./sheet { Handouts }
+import ./lesson_lines { BadLine, Line, lines_of }
 import ./puzzle { Ants, Puzzle }
 
 pub const max_puzzles = 12
@@ -88,16 +88,7 @@ fn read_questions(ants: Ants, questions: [Line]) -> Fates {
 pub fn handouts(entries: [Entry], file_name: Str) -> List<Handouts> {
   List.filled_by(entries.size, index => {
     Entry { ants, puzzle } = entries[index]
-    var sheets = puzzle.handouts("ants --lesson {file_name}")
-    number = "Puzzle {index + 1} of {entries.size}: "
-    sheets.puzzle.title.insert(0, number)
-    sheets.key.title.insert(0, number)
-
-    // My own ants' line says which way each faces, so if that's the question, only the key has it.
-    is_answer = ants is :own(_) and puzzle is :directions(_)
-    if not is_answer { sheets.puzzle.first_line = first_line_for(ants) }
-    sheets.key.first_line = first_line_for(ants)
-    sheets
+    Handouts(puzzle, :lesson(file_name, index + 1, entries.size, ants))
   })
 }
 

@@ -43,12 +43,7 @@ test "a seeded puzzle has the limits of the options" {
   expect problem_in("twig 9: 3 ants seed -1") == "1: `-1` isn't a whole number, or is far too large"
 }
 
-fn scene_in(file: Str) -> Scene {
-  match read(file)[0].puzzle {
-    :fates(fates) => fates.walk.scene
-    :directions(hidden) => hidden.walk.scene
-  }
-}
+fn scene_in(file: Str) -> Scene { read(file)[0].puzzle.scene() }
 
 test "my own ants are used as written, in any order" (sketch: Sketch, seed: u8) {
   scene = sketch.scene()
@@ -165,7 +160,7 @@ test "a tie is reported before a later line that can't be read" {
 // Returns the answers to `where` for each of these ants and times.
 fn places(top: Str, asked: Str) -> Text {
   file = "{top}\nwhere {asked.replace(", ", "\nwhere ")}"
-  read(file)[0].puzzle.handouts("").answers.join(" ")
+  sheets_for(file).answers.join(" ")
 }
 
 test "an ant on a twig has a place until the moment that it falls" {
@@ -280,5 +275,6 @@ test "the line on a sheet, with the same questions, makes the same puzzle and ke
   expect sheets_for("{line}\n{questions}") == sheets
 
   is_answer = questions == "directions" and not ants.contains("seed")
-  expect sheets.puzzle.first_line == if is_answer { none } else { sheets.key.first_line }
+  expect sheets.puzzle.header.first_line
+    == if is_answer { none } else { sheets.key.header.first_line }
 }

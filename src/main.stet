@@ -3,10 +3,10 @@ import cli
 import io
 import printf
 import system
+import ./handouts { Handouts, keys_text, puzzles_text }
 import ./hidden { max_hidden_ants }
 import ./lesson
 import ./lesson_lines { BadLine }
-import ./sheet { Handouts, keys_text, puzzles_text }
 import ./placing { Plan }
 import ./puzzle { Ants, Kind, Puzzle }
 import ./saving { WouldReplaceLesson }
@@ -55,15 +55,13 @@ fn make_puzzle(options: Options) -> Handouts {
   }
 
   seed = options.seed else Random.below(fresh_seeds)
-  recipe =
-    "ants --ask {kind} --on {plan.track} --ants {plan.ants} --length {plan.length} --seed {seed}"
   ants = Ants.seeded(plan, seed)
   puzzle: Puzzle = match kind {
     :fates => :fates(ants.usual_fates())
     :directions => :directions(ants.hidden_directions() else panic("a seed always gives a puzzle"))
   }
 
-  puzzle.handouts(recipe)
+  Handouts(puzzle, :options(kind, plan, seed))
 }
 
 // Also returns the warnings about the lesson.

@@ -2,10 +2,7 @@
 // here, so a seed makes the same puzzle in each.
 import random { Rng }
 import ./fates { Fates, random_fates, random_walk }
-import ./fates_sheets
 import ./hidden { Hidden, hide, random_hidden }
-import ./hidden_sheets
-import ./sheet { Handouts }
 import ./placing { Plan }
 import ./scene { AntCount, Scene }
 import ./walk { Walk }
@@ -13,6 +10,13 @@ import ./walk { Walk }
 pub type Kind = fates | directions
 
 pub type Puzzle = fates(Fates) | directions(Hidden)
+
+pub fn Puzzle.scene(self) -> read Scene {
+  match self {
+    :fates(fates) => fates.walk.scene
+    :directions(hidden) => hidden.walk.scene
+  }
+}
 
 // What a puzzle is made from.
 pub type Ants = own(Scene) | seeded(Plan, seed: Size)
@@ -56,12 +60,5 @@ pub fn Ants.hidden_directions(self) -> Hidden? {
   match self {
     :own(scene) => hide(edit rng, Walk(scene))
     :seeded(plan, _) => random_hidden(edit rng, plan)
-  }
-}
-
-pub fn Puzzle.handouts(self, recipe: Str) -> Handouts {
-  match self {
-    :fates(fates) => fates_sheets.handouts(fates, recipe)
-    :directions(hidden) => hidden_sheets.handouts(hidden, recipe)
   }
 }

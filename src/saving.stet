@@ -1,9 +1,9 @@
 // The job of --out: saves a run's sheets in a folder, and warns about the old ones that stay there.
 import io
+import ./handouts { Handouts, keys_text, puzzles_text }
 import ./lesson { max_puzzles }
-import ./sheet { Handouts, keys_text, puzzles_text }
-import ./sheet_svg { to_svg }
 import ./replacing { File, discard_leftovers, replace_all }
+import ./sheet_svg { to_svg }
 
 pub data WouldReplaceLesson {}
 

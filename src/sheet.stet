@@ -16,24 +16,15 @@ pub type Block =
 
 // `recipe` is the command line that made the puzzle. A lesson's file may have changed since, so its
 // sheets can also have `first_line`, which starts the same puzzle in any lesson.
-pub data Sheet { title: Text, recipe: Text, first_line: Text? = none, blocks: List<Block> }
+pub data Header { title: Text, recipe: Text, first_line: Text? = none }
 
-// `answers` has the bare answer to each question, for marking.
-pub data Handouts { puzzle: Sheet, key: Sheet, answers: List<Text> }
-
-pub fn puzzles_text(handouts: [Handouts]) -> Text {
-  handouts.map(sheets => sheets.puzzle.to_text()).join("\n\n")
-}
-
-pub fn keys_text(handouts: [Handouts]) -> Text {
-  handouts.map(sheets => sheets.key.to_text()).join("\n\n")
-}
+pub data Sheet { header: Header, blocks: List<Block> }
 
 const width = 78
 
 pub fn Sheet.to_text(self) -> Text {
-  var parts: List<Text> = ["{@title}\n({@recipe})"]
-  if @first_line is some(line) { parts.extend(wrap("({line})", width)) }
+  var parts: List<Text> = ["{@header.title}\n({@header.recipe})"]
+  if @header.first_line is some(line) { parts.extend(wrap("({line})", width)) }
   for block in @blocks {
     lines = match block {
       :heading(text) => wrap(text.upper_ascii(), width)

@@ -16,7 +16,8 @@ test "each kind of block is printed" {
     :remark("It has to be."),
     :columns(["a", "b"]),
   ]
-  expect Sheet { title: "Title", recipe: "ants", blocks }.to_text() == """
+  header = Header { title: "Title", recipe: "ants" }
+  expect Sheet { header, blocks }.to_text() == """
     Title
     (ants)
 

@@ -2,8 +2,8 @@
 import markup
 import ./drawing { Font, Picture, Point, content_width, faint_ink, label, paper, placed, px }
 import ./lineup_picture
-import ./sheet { Block, Sheet, wrap }
 import ./paths_picture
+import ./sheet { Block, Sheet, wrap }
 
 const margin = 50.0
 const line_height = 21.0
@@ -19,12 +19,13 @@ const small_line_length = 105  // for a row of marks in small print
 const printed_pages = [(0.0, 1050.0), (1180.0, 2100.0)]
 
 pub fn to_svg(sheet: Sheet) -> Text {
+  header = sheet.header
   var parts: List<Html> = [
-    label(Point { x: margin, y: 66.0 }, sheet.title, Font { size: 28.0, is_bold: true }),
-    label(Point { x: margin, y: 88.0 }, sheet.recipe, small_print),
+    label(Point { x: margin, y: 66.0 }, header.title, Font { size: 28.0, is_bold: true }),
+    label(Point { x: margin, y: 88.0 }, header.recipe, small_print),
   ]
   var baseline = 88.0
-  if sheet.first_line is some(line) {
+  if header.first_line is some(line) {
     for row in wrap(line, small_line_length) {
       baseline += small_line_height
       parts.push(label(Point { x: margin, y: baseline }, row, small_print))
@@ -44,7 +45,7 @@ pub fn to_svg(sheet: Sheet) -> Text {
   height = px((top + margin).ceil())
   svg: Html = """
     <svg xmlns="http://www.w3.org/2000/svg" width="{width}" height="{height}" viewBox="0 0 {width} {height}" font-family="Helvetica, Arial, sans-serif">
-    <title>{sheet.title}</title>
+    <title>{header.title}</title>
     <rect width="{width}" height="{height}" fill="{paper}"/>
     {parts}</svg>
 

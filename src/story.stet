@@ -1,14 +1,13 @@
 // The words that both kinds of puzzle use: the rules, the trick and the list of meetings.
 import ./cast
-import ./sheet { Block }
 import ./phrases { centimeters, seconds }
-import ./scene { Layout, Track }
+import ./scene { Layout }
+import ./sheet { Block }
 import ./walk { Walk }
 
-pub table title(track: Track) -> Str {
-  :twig => "Ants on a Twig"
-  :hoop => "Ants on a Hoop"
-}
+// All that a puzzle and its key say below their headers. `answers` has the bare answer to each
+// question, for marking.
+pub data Wording { puzzle: List<Block>, key: List<Block>, answers: List<Text> }
 
 pub fn rules(layout: Layout) -> Block {
   ants = "{layout.ant_count()} ants stand on a {layout.track} that is {layout.length} cm"
