@@ -6,7 +6,7 @@ Each sentence is listed with what it says about them, so a new one needs its mea
 import re
 from collections import namedtuple
 
-from sheets import Handouts, samples
+from sheets import Seeded, samples
 
 # Where an ant starts, and where it and its straight line are later, all measured from one spot.
 Ant = namedtuple("Ant", "name sign start place line")
@@ -84,4 +84,4 @@ for handouts in samples():
     check(handouts)
 
 # At observation 2, Dot is within reach, but is on the line of Ada, who isn't and who faced right.
-check(Handouts("directions", "twig", 7, 60, 0))
+check(Seeded("directions", "twig", 7, 60, 0))

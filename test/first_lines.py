@@ -38,10 +38,10 @@ row_counts = set()
 for track in ("twig", "hoop"):
     for count in range(2, 27):
         lesson = Lesson(track, 1000, by_turns(range(1000 - 33 * count, 1000, 33)), ["meetings"])
-        row_counts |= {check_page(lesson.files[name], lesson.first_line) for name in ("puzzle.svg", "key.svg")}
+        row_counts |= {check_page(svg, lesson.first_line) for svg in (lesson.puzzle_svg, lesson.key_svg)}
 assert row_counts == {1, 2}
 
 # The key is the only sheet with the line when my own ants' directions are hidden.
 for track in ("twig", "hoop"):
     lesson = Lesson(track, 1000, by_turns(range(984, 1000)), ["directions"])
-    assert check_page(lesson.files["key.svg"], lesson.first_line) == 1
+    assert check_page(lesson.key_svg, lesson.first_line) == 1

@@ -115,6 +115,6 @@ def check_lineup(page, sheet, signs):
 
 
 for handouts in samples():
-    check_lineup(shapes.read(handouts.files["puzzle.svg"]), handouts.sheet, handouts.sheet.signs)
+    check_lineup(shapes.read(handouts.puzzle_svg), handouts.sheet, handouts.sheet.signs)
     if handouts.is_hidden:
-        check_lineup(shapes.read(handouts.files["key.svg"]), handouts.sheet, handouts.signs)
+        check_lineup(shapes.read(handouts.key_svg), handouts.sheet, handouts.signs)

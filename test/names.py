@@ -58,5 +58,5 @@ def crowds():
 
 
 for handouts in itertools.chain(samples(seeds=1), crowds()):
-    check_page(shapes.read(handouts.files["puzzle.svg"]), handouts.sheet.names, 1)
-    check_page(shapes.read(handouts.files["key.svg"]), handouts.sheet.names, 2 + handouts.is_hidden)
+    check_page(shapes.read(handouts.puzzle_svg), handouts.sheet.names, 1)
+    check_page(shapes.read(handouts.key_svg), handouts.sheet.names, 2 + handouts.is_hidden)

@@ -59,5 +59,5 @@ def tall_sheets():
 
 
 for handouts in itertools.chain(samples(seeds=2), tall_sheets()):
-    check_page(handouts.files["puzzle.svg"], 1)
-    check_page(handouts.files["key.svg"], 1 + handouts.is_hidden)
+    check_page(handouts.puzzle_svg, 1)
+    check_page(handouts.key_svg, 1 + handouts.is_hidden)

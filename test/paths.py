@@ -107,10 +107,10 @@ def check(handouts):
     sheet = handouts.sheet
     _, meetings, falls = sheet.play(handouts.signs, sheet.length)
     duration = int(2 * (sheet.length if sheet.is_hoop else max(time for time, _ in falls.values())))
-    [lineup] = shapes.blocks_with(shapes.read(handouts.files["puzzle.svg"]), "ellipse")
+    [lineup] = shapes.blocks_with(shapes.read(handouts.puzzle_svg), "ellipse")
     colors = shapes.colors(lineup, sheet.names)
 
-    [picture] = shapes.blocks_with(shapes.read(handouts.files["key.svg"]), "polyline")
+    [picture] = shapes.blocks_with(shapes.read(handouts.key_svg), "polyline")
     charts = [Chart(panel, sheet, duration) for panel in shapes.blocks_with(picture, "polyline")]
     [zigzags] = [chart for chart in charts if chart.texts("What the ants do")]
     [straights] = [chart for chart in charts if chart.texts("If they walked through each other")]

@@ -77,20 +77,17 @@ def one_line(text):
 class Handouts:
     """The four files of one puzzle. `signs` has the true directions, from the key if they're hidden."""
 
-    def __init__(self, ask, track, ants, length, seed):
-        self.options = f"--ask {ask} --on {track} --ants {ants} --length {length} --seed {seed}"
-        print(self.options, flush=True)
-        subprocess.run([os.environ["PROGRAM"], *self.options.split(), "--out", "made"], check=True,
+    def __init__(self, options, folder, svg_ending, is_hidden, track, ants, length):
+        """Runs the program, which has to make a puzzle with this track, number of ants and length."""
+        self.options, self.is_hidden = options, is_hidden
+        subprocess.run([os.environ["PROGRAM"], *options.split(), "--out", folder], check=True,
                        stdout=subprocess.DEVNULL)
-        self.files = {path.name: path.read_text() for path in Path("made").iterdir()}
-        self.number, self.is_chosen, self.first_line = "", False, None
-        self.read(ask, track, ants, length)
+        self.puzzle_text, self.key_text, self.puzzle_svg, self.key_svg = (
+            Path(folder, name).read_text()
+            for name in ("puzzle.txt", "key.txt", f"puzzle{svg_ending}", f"key{svg_ending}"))
 
-    def read(self, ask, track, ants, length):
-        puzzle = self.files["puzzle.txt"]
-        self.is_hidden = ask == "directions"
-        self.sheet, self.key = Sheet(puzzle), one_line(self.files["key.txt"])
-        self.items = [one_line(item) for item in re.findall(r"^\d+\. +(.*\n(?:    .*\n)*)", puzzle, re.M)]
+        self.sheet, self.key = Sheet(self.puzzle_text), one_line(self.key_text)
+        self.items = [one_line(item) for item in re.findall(r"^\d+\. +(.*\n(?:    .*\n)*)", self.puzzle_text, re.M)]
         assert self.items and len(self.sheet.names) == ants
         assert (self.sheet.is_hoop, self.sheet.length) == (track == "hoop", length)
 
@@ -103,12 +100,22 @@ class Handouts:
     def key_sections(self):
         """Returns the paragraphs under each of the key's headings. An item's remark is part of it."""
         sections, paragraphs = {}, []
-        for paragraph in map(one_line, self.files["key.txt"].split("\n\n")):
+        for paragraph in map(one_line, self.key_text.split("\n\n")):
             if paragraph.isupper():
                 paragraphs = sections[paragraph.capitalize()] = []
             else:
                 paragraphs.append(paragraph)
         return sections
+
+
+class Seeded(Handouts):
+    """The files of a puzzle that's made from options."""
+
+    def __init__(self, ask, track, ants, length, seed):
+        options = f"--ask {ask} --on {track} --ants {ants} --length {length} --seed {seed}"
+        print(options, flush=True)
+        super().__init__(options, "made", ".svg", ask == "directions", track, ants, length)
+        self.number, self.is_chosen, self.first_line = "", False, None
 
 
 class Lesson(Handouts):
@@ -118,13 +125,10 @@ class Lesson(Handouts):
         lines = [f"{track} {length}: {ants}", *questions]
         print(lines, flush=True)
         Path("week.txt").write_text("\n".join(lines))
-        self.options, self.number, self.is_chosen = "--lesson week.txt", "Puzzle 1 of 1: ", bool(questions)
-        subprocess.run([os.environ["PROGRAM"], *self.options.split(), "--out", "lesson"], check=True,
-                       stdout=subprocess.DEVNULL)
-        self.files = {path.name.replace("-1", ""): path.read_text() for path in Path("lesson").iterdir()}
         written = sorted((int(ant[:-1]), {"L": -1, "R": 1}[ant[-1]]) for ant in ants.split())
+        super().__init__("--lesson week.txt", "lesson", "-1.svg", "directions" in questions, track, len(written), length)
+        self.number, self.is_chosen = "Puzzle 1 of 1: ", bool(questions)
         self.first_line = f"{track} {length}: " + " ".join(f"{mark}{'LR'[sign > 0]}" for mark, sign in written)
-        self.read("directions" if "directions" in questions else "fates", track, len(written), length)
         assert list(zip(self.sheet.marks, self.signs)) == written
 
 
@@ -154,10 +158,10 @@ def samples(asks=("fates", "directions"), seeds=6):
     for ask, track in itertools.product(asks, ("twig", "hoop")):
         for ants, length in ((2, 3), (3, 4), (4, 9), (5, 24), (7, 60), (8, 9)):
             for seed in range(seeds):
-                yield Handouts(ask, track, ants, length, seed)
+                yield Seeded(ask, track, ants, length, seed)
         most_ants = 26 if ask == "fates" else 16
-        yield Handouts(ask, track, most_ants, most_ants + 1, 1)
-        yield Handouts(ask, track, most_ants, 1000, 1)
+        yield Seeded(ask, track, most_ants, most_ants + 1, 1)
+        yield Seeded(ask, track, most_ants, 1000, 1)
     for track, length, ants in own_ants():
         if "directions" in asks and len(ants.split()) <= 16:
             yield Lesson(track, length, ants, ["directions"])

@@ -35,9 +35,9 @@ def check_puzzle(handouts):
     in_full = f"{recipe} ({handouts.first_line})" if handouts.first_line else recipe
     assert sheet.text == " ".join([f"{handouts.number}Ants on a {title}", recipe if handouts.is_hidden else in_full,
                                    f"{len(rows)} ants stand on a {rules}", *rows, *task]), sheet.text
-    assert one_line(handouts.files["key.txt"]).startswith(
+    assert one_line(handouts.key_text).startswith(
         f"{handouts.number}Ants on a {title}: the key {in_full} ")
-    assert not shapes.read(handouts.files["puzzle.svg"]).all("polyline")
+    assert not shapes.read(handouts.puzzle_svg).all("polyline")
 
 
 def check_drawn_words(text, svg):
@@ -65,5 +65,5 @@ def check_drawn_words(text, svg):
 
 for handouts in samples():
     check_puzzle(handouts)
-    for name in ("puzzle", "key"):
-        check_drawn_words(handouts.files[f"{name}.txt"], handouts.files[f"{name}.svg"])
+    check_drawn_words(handouts.puzzle_text, handouts.puzzle_svg)
+    check_drawn_words(handouts.key_text, handouts.key_svg)
