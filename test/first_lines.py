@@ -4,28 +4,29 @@ import shapes
 from sheets import Lesson, by_turns
 
 
-def width(text):
+def corners(text):
     """This allows for a font as wide as Verdana."""
-    return text["font-size"] * sum(0.36 if letter == " " else 0.7 if letter.isupper() else 0.64 for letter in text.text)
+    width = sum(0.36 if letter == " " else 0.7 if letter.isupper() else 0.64 for letter in text.text)
+    return text.corners(width, above=1, below=0.25)
 
 
 def top(text):
-    return text.point(0, text["y"] - text["font-size"]).imag
+    return min(corner.imag for corner in corners(text))
 
 
 def bottom(text):
-    return text.point(0, text["y"] + 0.25 * text["font-size"]).imag
+    return max(corner.imag for corner in corners(text))
 
 
 def check_page(svg, line):
-    """Returns how many rows the line takes. Only the heading's texts are outside a block's group."""
+    """Returns how many rows the line takes. Only the header's texts are outside a block's group."""
     page = shapes.read(svg)
     _title, recipe, *rows = [shape for shape in page.children if shape.tag == "text"]
     assert " ".join(row.text for row in rows) == line
     for above, row in zip([recipe, *rows], rows):
         assert {**row.attributes, "y": 0} == {**recipe.attributes, "y": 0}
         assert bottom(above) < top(row)
-        assert row["x"] + width(row) < page["width"] - row["x"]
+        assert all(row["x"] <= corner.real < page["width"] - row["x"] for corner in corners(row))
 
     blocks = [shape for shape in page.children if shape.tag == "g"]
     assert all(bottom(rows[-1]) < block.origin.imag for block in blocks)

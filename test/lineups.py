@@ -100,7 +100,7 @@ def check_ant(lineup, track, spots, name, mark, sign, color):
 
 
 def check_lineup(page, sheet, signs):
-    [lineup] = shapes.blocks_with(page, "ellipse")
+    [lineup] = shapes.lineups(page)
     track = Track(lineup, sheet)
     scale = [text for text in lineup.all("text") if text.text.isdigit()]
     assert len(scale) >= 2

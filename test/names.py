@@ -13,12 +13,9 @@ WIDTHS = {" ": 0.28, "i": 0.28, "l": 0.28, "t": 0.34, "r": 0.39, "m": 0.89, "I":
 
 
 def corners(text):
-    size = text["font-size"]
-    width = size * sum(WIDTHS.get(letter, 0.78 if letter.isupper() else 0.56 if letter.isdigit() else 0.61)
-                       for letter in text.text)
-    left = text["x"] - width * {"start": 0, "middle": 0.5, "end": 1}[text.attributes["text-anchor"]]
-    top, bottom = text["y"] - 0.8 * size, text["y"] + 0.2 * size
-    return [text.point(x, y) for x, y in ((left, top), (left + width, top), (left + width, bottom), (left, bottom))]
+    width = sum(WIDTHS.get(letter, 0.78 if letter.isupper() else 0.56 if letter.isdigit() else 0.61)
+                for letter in text.text)
+    return text.corners(width, above=0.8, below=0.2)
 
 
 def are_apart(first, second):
@@ -29,7 +26,7 @@ def are_apart(first, second):
 
 def check_page(page, names, count):
     boxes = {text: corners(text) for text in page.all("text")}
-    pictures = shapes.blocks_with(page, "ellipse") + shapes.blocks_with(page, "polyline")
+    pictures = shapes.pictures(page)
     words = {*names, *(name[0] for name in names)}
     tags = [text for picture in pictures for text in picture.all("text") if text.text.split()[0] in words]
     assert len(tags) == count * len(names)

@@ -12,11 +12,9 @@ PAGES = [(0, 1050), (1180, 2100)]
 def heights(shape):
     """Yields heights on the page that this shape stays between. A letter is taken to be as wide as it's tall."""
     if shape.tag == "text":
-        size = shape["font-size"]
-        reach = size * len(shape.text)
-        left = shape["x"] - reach * {"start": 0, "middle": 0.5, "end": 1}[shape.attributes["text-anchor"]]
-        points = [(x, shape["y"] + size * y) for x in (left, left + reach) for y in (-1, 0.3)]
-    elif shape.tag in ("circle", "ellipse"):
+        yield from (corner.imag for corner in shape.corners(len(shape.text), above=1, below=0.3))
+        return
+    if shape.tag in ("circle", "ellipse"):
         radius = max(shape["r"], shape["rx"], shape["ry"]) + shape["stroke-width"] / 2
         points = [(shape["cx"] + x, shape["cy"] + y) for x in (-radius, radius) for y in (-radius, radius)]
     elif shape.tag in ("rect", "svg"):  # An inner svg hides what's outside it.
@@ -37,7 +35,7 @@ def heights(shape):
 def check_page(svg, picture_count):
     page = shapes.read(svg)
     assert page["width"] == 800
-    pictures = shapes.blocks_with(page, "ellipse") + shapes.blocks_with(page, "polyline")
+    pictures = shapes.pictures(page)
     assert len(pictures) == picture_count
     for picture in pictures:
         top, bottom = min(heights(picture)), max(heights(picture))

@@ -107,11 +107,11 @@ def check(handouts):
     sheet = handouts.sheet
     _, meetings, falls = sheet.play(handouts.signs, sheet.length)
     duration = int(2 * (sheet.length if sheet.is_hoop else max(time for time, _ in falls.values())))
-    [lineup] = shapes.blocks_with(shapes.read(handouts.puzzle_svg), "ellipse")
+    [lineup] = shapes.lineups(shapes.read(handouts.puzzle_svg))
     colors = shapes.colors(lineup, sheet.names)
 
-    [picture] = shapes.blocks_with(shapes.read(handouts.key_svg), "polyline")
-    charts = [Chart(panel, sheet, duration) for panel in shapes.blocks_with(picture, "polyline")]
+    [picture] = shapes.charts(shapes.read(handouts.key_svg))
+    charts = [Chart(panel, sheet, duration) for panel in shapes.charts(picture)]
     [zigzags] = [chart for chart in charts if chart.texts("What the ants do")]
     [straights] = [chart for chart in charts if chart.texts("If they walked through each other")]
     assert abs(straights.offset(zigzags.window.origin).real) > zigzags.window["width"]

@@ -40,6 +40,14 @@ class Shape:
             return self.point(self["x"], self["y"] - 0.35 * self["font-size"])
         return self.point(self["cx"], self["cy"])
 
+    def corners(self, width, above, below):
+        """Returns a text's box, clockwise from its top left. The caller estimates its width, and how far it
+        reaches above and below its baseline, all in multiples of the font's size."""
+        width, above, below = (self["font-size"] * length for length in (width, above, below))
+        left = self["x"] - width * {"start": 0, "middle": 0.5, "end": 1}[self.attributes["text-anchor"]]
+        right, top, bottom = left + width, self["y"] - above, self["y"] + below
+        return [self.point(x, y) for x, y in ((left, top), (right, top), (right, bottom), (left, bottom))]
+
     def all(self, tag):
         """Returns the shapes of one kind in this one, in the order that they're drawn."""
         own = [self] if self.tag == tag else []
@@ -52,6 +60,20 @@ def read(svg):
 
 def blocks_with(page, tag):
     return [block for block in page.children if block.all(tag)]
+
+
+def lineups(page):
+    """Only an ant's body is drawn with ellipses."""
+    return blocks_with(page, "ellipse")
+
+
+def charts(page):
+    """Only a path against time is drawn with polylines."""
+    return blocks_with(page, "polyline")
+
+
+def pictures(page):
+    return lineups(page) + charts(page)
 
 
 def colors(lineup, names):

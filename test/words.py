@@ -43,7 +43,7 @@ def check_puzzle(handouts):
 def check_drawn_words(text, svg):
     """lineups.py and paths.py read the words in the pictures."""
     page = shapes.read(svg)
-    pictures = shapes.blocks_with(page, "ellipse") + shapes.blocks_with(page, "polyline")
+    pictures = shapes.pictures(page)
     title, recipe, *labels = [label for block in page.children if block not in pictures
                               for label in block.all("text")]
     rows = list(itertools.takewhile(lambda label: label["font-size"] == recipe["font-size"], labels))
