@@ -1,6 +1,4 @@
-import ./samples { scene_of }
-
-fn one_line(text: Str) -> Text { text.words().list().join(" ") }
+import ./samples { one_line, scene_of }
 
 fn clue_for(layout: Layout, observation: Observation) -> Clue {
   trace_back(layout, observation) else panic("not a clue")

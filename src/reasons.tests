@@ -1,10 +1,8 @@
 import random
 import ./fates { Fates }
-import ./samples { Sketch, scene_of }
+import ./samples { Sketch, one_line, scene_of }
 import ./story
 import ./walk { Walk }
-
-fn one_line(text: Str) -> Text { text.words().list().join(" ") }
 
 test "a twig's overview says who leaves when" {
   expect one_line(overview(scene_of(:twig, 10, "1R 5L 7L"))) == one_line("""

@@ -1,5 +1,7 @@
-// Scenes for tests, and a model of the ants that shares no code with the program.
+// Scenes and helpers for tests, and a model of the ants that shares no code with the program.
 import ./scene { Heading, Layout, Length, Scene, Track }
+
+pub fn one_line(text: Str) -> Text { text.words().list().join(" ") }
 
 // Reads a scene such as "1R 4L": an ant at 1 cm that faces right, and one at 4 cm that faces left.
 pub fn scene_of(track: Track, length: Length, ants: Str) -> Scene {

@@ -8,9 +8,8 @@ for ants in "5R 12R 26L 31L 37R" "1L 2L 3L 4L" "9R 8L 7R 6L 5R 4L 50L"; do
   printf 'twig 60: %s\nhoop 60: %s\n' "$ants" "$ants"
   printf 'twig 60: %s\ndirections\nhoop 60: %s\ndirections\n' "$ants" "$ants"
 done > own.txt
-# The sum is from before sheets showed their first lines, which words.py checks.
-sum=$("$PROGRAM" --lesson own.txt | grep -Ev '^\((twig|hoop) 60:( [0-9]+[RL])+\)$' | cksum)
-test "$sum" = "19694213 7794" || { echo "the puzzles about my own ants have changed: $sum"; exit 1; }
+sum=$("$PROGRAM" --lesson own.txt | cksum)
+test "$sum" = "777185837 7966" || { echo "the puzzles about my own ants have changed: $sum"; exit 1; }
 
 # This has the most puzzles, ants and questions, asked as late as can be, on a hoop that takes as many
 # laps as any to repeat. With 13 ants facing one way and 12 the other, that's 25.
