@@ -1,9 +1,10 @@
 // Where the ants stand at the start, and which way they face.
 
-pub const max_ants = 26  // Each ant has a name with its own initial.
+pub const max_ants = 26      // Each ant has a name with its own initial.
+pub const max_length = 1000  // in centimeters
 
 pub type AntCount = Int where 2 <= it <= max_ants
-pub type Length = Int where 3 <= it <= 1000  // in centimeters
+pub type Length = Int where 3 <= it <= max_length
 
 pub type Track = twig | hoop
 
