@@ -15,7 +15,8 @@ pub fn files_in(folder: Path) -> List<(Text, Text)> {
   io.list_names(folder).map(name => (name, io.read_text("{folder}/{name}")))
 }
 
-// Sheets that were handed out carry their seeds, so this shouldn't change lightly.
+// Sheets that were handed out carry their seeds, so this shouldn't change lightly. README.md shows
+// it.
 test "a seed makes a known puzzle" with scenarios {
   with_tool(() => {
     stdout = """

@@ -131,6 +131,27 @@ test "--answers prints only a list for marking, and --out still saves the sheets
   })
 }
 
+test "the lesson in README.md has the answers that are shown there" with scenarios {
+  with_tool(() => {
+    file = """
+      # warm-up
+      twig 100: 20R 50L 70L
+      where Bo 17.5
+      last
+
+      hoop 60: 4 ants seed 3
+      directions
+      """
+    stdout = """
+      1.1 At 37.5 cm.
+      1.2 Cleo, after 80 s.
+      2.1 Ada R, Bo L, Cleo R, Dot R.
+
+      """
+    expect run_lesson(file, "--answers") == CommandResult { stdout }
+  })
+}
+
 test "--answers needs --lesson, and doesn't go with --key" with scenarios {
   with_tool(() => {
     write_file("week.txt", two_puzzles)
